@@ -1,6 +1,4 @@
-import ./home_path
-
-fn at(text: Str) -> HomePath { home_path.parse(text) else panic("a test's path is valid") }
+import ./helpers { at }
 
 fn mark(text: Str) -> Mark { pattern(at(text), text.has('/')) }
 

@@ -1,0 +1,46 @@
+import ./helpers { at }
+
+test "each kind of line is read, among comments and blank lines" {
+  listing = parse("""
+    # Shell
+    adopt ~/.bashrc  # everywhere
+
+    adopt "Library/Application Support/"
+    local .config/gh/hosts.yml
+    variant .gitconfig work host=Desk os=linux
+    """)
+  expect listing.adopted == [at(".bashrc"), at("Library/Application Support")]
+  expect listing.local == [marks.exactly(at(".config/gh/hosts.yml"))]
+  expect listing.variants.get(at(".gitconfig"))
+    == [Variant { name: "work", conditions: Conditions { host: "desk", os: "linux" }, line: 6 }]
+}
+
+test "a mistake is reported with its line" {
+  line = each(
+    "adopt",
+    "adopt a b",
+    "adopt ../a",
+    "adopt 'a",
+    "adapt a",
+    "local *.pem",
+    "local *.pem/",
+    "variant a work",
+    "variant a host=b os=linux",
+    "variant a .. os=linux",
+    "variant a b hots=c",
+    "variant a b os=darwin",
+    "variant a b host=",
+    "variant a b host=c host=d",
+  )
+  expect parse("adopt .vim\r\n{line}\n") fails BadLine { line: 2, .. }
+}
+
+test "what has to stay local can't be adopted" {
+  expect parse("adopt a/b\nlocal a") fails BadLine { line: 1, .. }
+  expect parse("local a/*\nvariant a/b work os=linux") fails BadLine { line: 2, .. }
+  expect parse("adopt settings/shared", at("settings")) fails BadLine { line: 1, .. }
+}
+
+test "any text is read or refused" (text: Text) {
+  _ = parse(text) catch BadLine(_) { Listing {} }
+}
