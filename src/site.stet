@@ -1,0 +1,145 @@
+// Reads the home folder and the managed folder. Nothing here changes them, and the only links that
+// are followed are this program's own.
+import file_details
+import io
+import system
+import ./home_path { HomePath }
+import ./rules { Layer }
+
+// `store_path` is the managed folder's absolute path, with which every link of ours begins.
+pub data Site { home: io.Folder, store: io.Folder, store_path: Text }
+
+pub type Area = home | store
+
+// A place on the disk. `at` is relative to the area's top.
+pub data Location { area: Area, at: Text }
+
+// A special file is a socket, a pipe or a device.
+pub type Kind = file | folder | link(target: Text) | special
+
+pub type Mode = Int where 0 <= it <= 0o777
+pub data Item { kind: Kind, mode: Mode, device: Int }
+
+const chunk_bytes = 1 << 16
+
+pub fn Location.child(self, name: Str) -> Location {
+  Location { area: @area, at: if @at == "" { name } else { "{@at}/{name}" } }
+}
+
+pub fn in_home(path: HomePath) -> Location { Location { area: :home, at: path.relative() } }
+
+pub fn in_layer(layer: Layer, path: HomePath) -> Location {
+  top = match layer {
+    :common => "common"
+    :variant(name) => "variants/{name}"
+  }
+
+  Location { area: :store, at: if path.names.is_empty() { top } else { "{top}/{path.relative()}" } }
+}
+
+pub fn Site.top(self, area: Area) -> read io.Folder {
+  match area {
+    :home => @home
+    :store => @store
+  }
+}
+
+// Describes a link itself. Returns none if nothing is there.
+pub fn Site.item(self, location: Location) -> Item? {
+  top = @top(location.area)
+  found = try file_details.metadata_in(top, location.at)
+  kind: Kind = match found.kind {
+    :file => :file
+    :folder => :folder
+    :link => :link(system.decode_file_name(file_details.link_target_in(top, location.at)))
+    :pipe | :socket | :char_device | :block_device | :unknown => :special
+  }
+
+  Item { kind, mode: found.mode & 0o777, device: found.device }
+}
+
+pub fn Site.is_folder(self, location: Location) -> Bool { @item(location)?.kind is some(:folder) }
+
+pub fn Site.names(self, folder: Location) -> List<Text> { @top(folder.area).list_names(folder.at) }
+
+// The layers that exist, including those of other machines.
+pub fn Site.layers(self) -> List<Layer> {
+  variants = Location { area: :store, at: "variants" }
+  var layers: List<Layer> = [:common]
+  if @is_folder(variants) { layers.append(@names(variants).map(name => :variant(name))) }
+  layers.filter(layer => @is_folder(in_layer(layer, HomePath {})))
+}
+
+pub fn Site.link_target(self, layer: Layer, path: HomePath) -> Text {
+  "{@store_path}/{in_layer(layer, path).at}"
+}
+
+// If `item` is a link of ours for `path`, returns the layer that it leads to.
+pub fn Site.linked_layer(self, item: Item?, path: HomePath) -> Layer? {
+  :link(target) = try item?.kind else return none
+  top = try (try target.strip_prefix("{@store_path}/")).strip_suffix("/{path.relative()}")
+  if top == "common" { return :common }
+  name = try top.strip_prefix("variants/")
+  if home_path.is_plain_name(name) { :variant(name) } else { none }
+}
+
+// Where `location` leads, if it's a link of ours for `path`. Otherwise it's `location` itself.
+pub fn Site.follow(self, location: Location, path: HomePath) -> Location {
+  if location.area is :home and @linked_layer(@item(location), path) is some(layer) {
+    return in_layer(layer, path)
+  }
+
+  location
+}
+
+// Where the bytes are that `path` reads, given that it or a folder above it may be a link of ours.
+pub fn Site.locate(self, path: HomePath) -> Location {
+  var reached = HomePath {}, location = in_home(reached)
+  for name in path.names {
+    reached = reached.child(name)
+    location = @follow(location.child(name), reached)
+  }
+
+  location
+}
+
+pub fn Site.same_bytes(self, a: Location, b: Location) -> Bool {
+  first = @top(a.area).open(a.at)
+  second = @top(b.area).open(b.at)
+  size = first.size()
+  for at in 0..size by chunk_bytes {
+    count = min(chunk_bytes, size - at)
+    chunk = first.read_exact(at, count) else return false
+    if second.read_exact(at, count) != chunk { return false }
+  }
+
+  first.size() == size and second.size() == size
+}
+
+// Whether all that can be read at or below `before` would read the same from `after`, if either
+// stood at `path`. There may be more in `after`.
+pub fn Site.reads_alike(self, before: Location, after: Location, path: HomePath) -> Bool {
+  from = @follow(before, path)
+  to = @follow(after, path)
+  if from == to { return true }
+  item = @item(from) else return true
+  if item.kind is not :folder { return @same_leaf(item, from, to) }
+  @is_folder(to)
+    and @names(from).all(name => @reads_alike(from.child(name), to.child(name), path.child(name)))
+}
+
+fn Site.same_leaf(self, item: Item, from: Location, to: Location) -> Bool {
+  match item.kind {
+    :file => @item(to)?.kind is some(:file) and @same_bytes(from, to)
+    :link(_) => @item(to)?.kind == item.kind
+    :folder | :special => false
+  }
+}
+
+// The location as messages show it.
+pub fn Site.shown(self, location: Location) -> Text {
+  match location.area {
+    :home => "~/{location.at}"
+    :store => "{@store_path}/{location.at}"
+  }
+}
