@@ -3,6 +3,10 @@ import file_details
 import io
 import system
 import ./home_path { HomePath }
+import ./list_file
+import ./machine { Machine }
+import ./rules { Rules }
+import ./site { Site }
 
 pub fn at(text: Str) -> HomePath { home_path.parse(text) else panic("a test's path is valid") }
 
@@ -24,4 +28,18 @@ pub fn home_file(path: Str) -> Path { system.any_path("/home/{path}") }
 fn with_parent_made(path: Str) -> Path {
   io.make_folders(system.any_path("/home/{path}".cut_last('/').0))
   home_file(path)
+}
+
+pub fn site_with(things: [Str]) -> Site {
+  lay_out(["settings/"])
+  lay_out(things)
+  Site {
+    home: io.Folder.open_to_read("/home"),
+    store: io.Folder.open_to_read("/home/settings"),
+    store_path: "/home/settings",
+  }
+}
+
+pub fn rules_of(text: Str) -> Rules {
+  rules.for_machine(list_file.parse(text), Machine { host: "desk", os: "linux", arch: "x86_64" })
 }

@@ -86,6 +86,17 @@ pub fn Rules.allows_whole(self, folder: HomePath, layer: Layer) -> Bool {
     and @listed.all(listed => not listed.is_below(folder) or @layer_for(listed) == layer)
 }
 
+// The names in `folder` that are listed, or that lead to something listed.
+pub fn Rules.listed_names(self, folder: HomePath) -> List<Text> {
+  below = @listed.filter(listed => listed.is_below(folder))
+  below.map(listed => listed.names[folder.names.size])
+}
+
+// Whether a local mark spells out a way down through `folder`.
+pub fn Rules.marks_below(self, folder: HomePath) -> Bool {
+  @local.any(mark => mark.leading.size > folder.names.size and mark.touches(folder))
+}
+
 // Nothing that could ever be put in a folder that holds no local mark is local.
 pub proof fn nothing_local_below(rules: Rules, folder: HomePath, path: HomePath) {
   require not rules.may_hold_local(folder), path.is_within(folder)

@@ -1,8 +1,4 @@
-import ./helpers { at }
-
-fn rules_of(text: Str) -> Rules {
-  for_machine(list_file.parse(text), Machine { host: "desk", os: "linux", arch: "x86_64" })
-}
+import ./helpers { at, rules_of }
 
 test "a path takes its role from the folders above it" {
   rules = rules_of("adopt app\nlocal app/cache")

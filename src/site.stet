@@ -22,6 +22,10 @@ pub data Item { kind: Kind, mode: Mode, device: Int }
 
 const chunk_bytes = 1 << 16
 
+// A mode for one file that stands for two. Its owner can do all that she could with either, and
+// other users only what they could with both.
+pub fn merged_mode(a: Mode, b: Mode) -> Mode { ((a | b) & 0o700) | (a & b & 0o077) }
+
 pub fn Location.child(self, name: Str) -> Location {
   Location { area: @area, at: if @at == "" { name } else { "{@at}/{name}" } }
 }

@@ -1,17 +1,7 @@
 import system { FakeDisk }
-import ./helpers { at, lay_out }
+import ./helpers { at, site_with }
 
 with Fs, Disk, FileInfo, FileControl = FakeDisk.new()
-
-fn site_with(things: [Str]) -> Site {
-  lay_out(["settings/"])
-  lay_out(things)
-  Site {
-    home: io.Folder.open_to_read("/home"),
-    store: io.Folder.open_to_read("/home/settings"),
-    store_path: "/home/settings",
-  }
-}
 
 test "only a link to the same path in a layer is ours" {
   site = site_with([

@@ -1,0 +1,102 @@
+// Collects the facts that a plan needs, so that planning doesn't have to touch the disk.
+import ./home_path { HomePath }
+import ./rules { Layer, Role, Rules }
+import ./site { Item, Location, Mode, Site, in_home, in_layer }
+
+// One path, with what's below it as far down as the plan may need to look.
+pub data Node {
+  path: HomePath,
+  role: Role,
+  link: Layer? = none,    // where a link of ours leads, if there's one at this path or above it
+  item: Item? = none,     // what the path reads now
+  stored: Item? = none,   // what the layer that it belongs in has
+  differs: Bool = false,  // whether there are both of those, and they disagree
+  is_mount: Bool = false,
+  // The mode for a new folder here, which is no more open than its managed copies.
+  folder_mode: Mode = 0o755,
+  children: List<Node> = [],
+}
+
+pub data Survey { top: List<Node> }
+
+// The layer that this path should be linked to. One that's no longer listed stays as it is.
+pub fn Node.layer(self) -> Layer? {
+  match @role {
+    :adopted(layer) => layer
+    :unlisted => @link
+    :local => none
+  }
+}
+
+pub fn Node.location(self) -> Location {
+  if @link is some(layer) { in_layer(layer, @path) } else { in_home(@path) }
+}
+
+pub fn Node.is_folder(self) -> Bool { @item?.kind is some(:folder) }
+
+type Surveyor { site: read Site, rules: read Rules }
+
+pub fn take_survey(site: Site, rules: Rules) -> Survey {
+  var surveyor = Surveyor { site, rules }
+  home = Node { path: HomePath {}, role: :unlisted, item: site.item(in_home(HomePath {})) }
+  Survey { top: surveyor.children(home, site.layers()) }
+}
+
+// `layers` are those that have `parent` as a folder.
+fn Surveyor.children(edit self, parent: Node, layers: [Layer]) -> List<Node> {
+  var names = Set.of(@rules.listed_names(parent.path))
+  if parent.is_folder() { names.extend(@site.names(parent.location())) }
+  for layer in layers { names.extend(@site.names(in_layer(layer, parent.path))) }
+
+  var children = List<Node>()
+  for name in names.keys().sorted() {
+    var node = @look(parent, parent.path.child(name), layers)
+    deeper = layers.filter(layer => @site.is_folder(in_layer(layer, node.path)))
+    for layer in deeper {
+      if @site.item(in_layer(layer, node.path)) is some(folder) {
+        node.folder_mode = site.merged_mode(node.folder_mode, folder.mode)
+      }
+    }
+
+    if @needs_children(node, deeper) { node.children = @children(node, deeper) }
+    children.push(node)
+  }
+
+  children
+}
+
+fn Surveyor.look(self, parent: Node, path: HomePath, layers: [Layer]) -> Node {
+  var node = Node { path, role: @rules.role(path), link: parent.link }
+  if parent.is_folder() { node.item = @site.item(node.location()) }
+  if node.link is none and @site.linked_layer(node.item, path) is some(layer) {
+    node.link = layer
+    node.item = @site.item(node.location())
+  }
+
+  node.is_mount =
+    node.link is none and node.is_folder() and node.item?.device != parent.item?.device
+
+  if node.layer() is some(layer) and layers.has(layer) {
+    node.stored = @site.item(in_layer(layer, path))
+    if node.link != layer and node.item is some(item) and node.stored is some(stored) {
+      node.differs = item.kind != stored.kind
+        or (item.kind is :file and not @site.same_bytes(node.location(), in_layer(layer, path)))
+    }
+  }
+
+  node
+}
+
+// This keeps the survey out of caches, and out of the parts of the home that the list ignores.
+fn Surveyor.needs_children(self, node: Node, layers: [Layer]) -> Bool {
+  if node.item is not none and not node.is_folder() { return false }
+  if node.layer() is some(layer) {
+    has_nothing_to_move = node.link == layer or (node.item is none and node.stored is not none)
+    return not (has_nothing_to_move and @rules.allows_whole(node.path, layer))
+  }
+
+  // Links of ours can be anywhere that a layer has a folder.
+  not layers.is_empty()
+    or not @rules.listed_names(node.path).is_empty()
+    or (node.role is :unlisted and node.is_folder() and @rules.marks_below(node.path))
+}
