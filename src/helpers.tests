@@ -36,6 +36,7 @@ pub fn site_with(things: [Str]) -> Site {
   Site {
     home: io.Folder.open_to_read("/home"),
     store: io.Folder.open_to_read("/home/settings"),
+    home_path: "/home",
     store_path: "/home/settings",
   }
 }

@@ -20,7 +20,9 @@ pub fn parse(text: Str) -> HomePath? {
   if names.all(name => is_plain_name(name)) { HomePath { names } } else { none }
 }
 
-pub fn HomePath.child(self, name: Str) -> HomePath { HomePath { names: @names + [Text(name)] } }
+pub fn HomePath.child(self, name: Str) -> HomePath {
+  HomePath { names: copy @names + [Text(name)] }
+}
 
 // The folder above this path, and its name in that folder.
 pub fn HomePath.split_last(self) -> (HomePath, Text) {

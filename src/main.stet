@@ -6,7 +6,11 @@ import system
 import unix { Process }
 import ./list_file { BadLine }
 import ./machine { Machine }
+import ./plan
 import ./rules { Tie }
+import ./site { Site }
+import ./survey
+import ./wording
 
 // Moves the settings that adopt.list names into a managed folder, and links them back.
 data Options {
@@ -39,31 +43,52 @@ fn this_machine(options: Options) -> Machine {
   Machine { host: host.lower_ascii(), os: Process.system().name, arch: arch.lower_ascii() }
 }
 
-fn run(options: Options) {
-  store_path = options.store?.path()
+fn open_site(options: Options) -> Site {
+  home_folder = settings.path("HOME") else fail CannotStart { message: "HOME isn't set" }
+  store_folder = options.store?.path()
     else settings.path("HOME/settings")
     else fail CannotStart { message: "HOME isn't set" }
-  text = io.read_text("{store_path}/adopt.list") catch io.Error { reason: :missing, .. } {
-    fail CannotStart { message: "there's no list yet, so write one in {store_path}/adopt.list" }
+  if not io.exists("{store_folder}/adopt.list") {
+    fail CannotStart { message: "there's no list yet, so write one in {store_folder}/adopt.list" }
   }
 
-  _ = rules.for_machine(list_file.parse(text), this_machine(options))
+  if io.is_same_file(home_folder, store_folder) or io.is_within(home_folder, store_folder) {
+    fail CannotStart { message: "the managed folder can't be the home folder, or hold it" }
+  }
+
+  Site {
+    home: io.Folder.open_to_edit(home_folder),
+    store: io.Folder.open_to_edit(store_folder),
+    home_path: io.real_path(home_folder),
+    store_path: io.real_path(store_folder),
+  }
+}
+
+fn run(options: Options) {
+  folders = open_site(options)
+  listing = list_file.parse(folders.store.read_text(list_file.file_name), folders.store_in_home())
+  in_force = rules.for_machine(listing, this_machine(options))
+  planned = plan.make(survey.take_survey(folders, in_force), in_force)
+
+  for step in planned.steps { print_lines(wording.step_lines(step)) }
+  print_lines(planned.remarks.map(((path, remark)) => wording.remark_line(path, remark)))
+  if planned.steps.is_empty() { Console.print("Nothing to do.") }
+}
+
+// File names can have line breaks and control characters in them, so those are escaped.
+fn print_lines(lines: [Text]) {
+  for line in lines { Console.line(system.unquoted_line(line)) }
 }
 
 fn report(exit_code: u8, message: Str) -> u8 {
   io.report(exit_code, "adopt: {system.unquoted_line(message)}")
 }
 
-fn describe_tie(tie: Tie) -> Text {
-  variants = [tie.first, tie.second].map(variant => "{variant.name} (line {variant.line})")
-  "{tie.path.shown()}: the variants {variants.join(" and ")} tie on this machine"
-}
-
 fn main() -> u8 {
   options = cli.read<Options>("adopt") catch e { return cli.report(e) }
   run(options) catch failure {
     return match failure {
-      Tie(tie) => report(exit_stopped, describe_tie(tie))
+      Tie(tie) => report(exit_stopped, wording.tie_line(tie))
       BadLine(bad) => report(exit_cannot_start, "{list_file.file_name}:{bad.line}: {bad.message}")
       CannotStart(e) => report(exit_cannot_start, e.message)
       settings.Invalid(e) => report(exit_cannot_start, "{e}")

@@ -16,6 +16,15 @@ pub data Rules { listed: List<HomePath>, winners: List<Winner>, local: List<Mark
 
 pub data Tie { path: HomePath, first: Variant, second: Variant }
 
+// Permission to put a path in a layer, and to link to it there. Only `Rules.clear` gives one.
+pub type Cleared {
+  pub readonly path: HomePath,
+  pub readonly layer: Layer,
+  pub readonly is_folder: Bool,
+}
+
+pub Cleared is Equal
+
 pub fn for_machine(listing: Listing, this: Machine) -> Rules {
   // A tie stops the plan, and nothing else does here.
   claim fails
@@ -86,6 +95,23 @@ pub fn Rules.allows_whole(self, folder: HomePath, layer: Layer) -> Bool {
     and @listed.all(listed => not listed.is_below(folder) or @layer_for(listed) == layer)
 }
 
+pub fn Rules.clear(self, path: HomePath, layer: Layer, is_folder: Bool) -> Cleared? {
+  claim if result is some(cleared) { cleared == Cleared { path, layer, is_folder } }
+  claim (result is not none)
+    == if is_folder { @allows_whole(path, layer) } else { not @is_local(path) }
+
+  // Nothing local is linked, and no linked folder can hold anything local, now or later.
+  claim if result is not none { not @is_local(path) }
+  claim if result is not none and is_folder {
+    every inside: HomePath {
+      if inside.is_within(path) { not @is_local(inside) }
+    }
+  }
+
+  is_allowed = if is_folder { @allows_whole(path, layer) } else { not @is_local(path) }
+  if is_allowed { Cleared { path, layer, is_folder } } else { none }
+}
+
 // The names in `folder` that are listed, or that lead to something listed.
 pub fn Rules.listed_names(self, folder: HomePath) -> List<Text> {
   below = @listed.filter(listed => listed.is_below(folder))
@@ -95,10 +121,4 @@ pub fn Rules.listed_names(self, folder: HomePath) -> List<Text> {
 // Whether a local mark spells out a way down through `folder`.
 pub fn Rules.marks_below(self, folder: HomePath) -> Bool {
   @local.any(mark => mark.leading.size > folder.names.size and mark.touches(folder))
-}
-
-// Nothing that could ever be put in a folder that holds no local mark is local.
-pub proof fn nothing_local_below(rules: Rules, folder: HomePath, path: HomePath) {
-  require not rules.may_hold_local(folder), path.is_within(folder)
-  claim not rules.is_local(path)
 }

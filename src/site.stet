@@ -6,8 +6,8 @@ import system
 import ./home_path { HomePath }
 import ./rules { Layer }
 
-// `store_path` is the managed folder's absolute path, with which every link of ours begins.
-pub data Site { home: io.Folder, store: io.Folder, store_path: Text }
+// The paths are absolute, and have no links in them. Every link of ours begins with `store_path`.
+pub data Site { home: io.Folder, store: io.Folder, home_path: Text, store_path: Text }
 
 pub type Area = home | store
 
@@ -46,6 +46,11 @@ pub fn Site.top(self, area: Area) -> read io.Folder {
     :home => @home
     :store => @store
   }
+}
+
+// Where the managed folder is, if it's in the home.
+pub fn Site.store_in_home(self) -> HomePath? {
+  home_path.parse(try @store_path.strip_prefix("{@home_path.trim_suffix("/")}/"))
 }
 
 // Describes a link itself. Returns none if nothing is there.

@@ -32,6 +32,9 @@ pub fn Node.location(self) -> Location {
   if @link is some(layer) { in_layer(layer, @path) } else { in_home(@path) }
 }
 
+// What the path will read: what it reads now, or else what its layer has for it.
+pub fn Node.content(self) -> Item? { @item else @stored }
+
 pub fn Node.is_folder(self) -> Bool { @item?.kind is some(:folder) }
 
 type Surveyor { site: read Site, rules: read Rules }
@@ -58,7 +61,7 @@ fn Surveyor.children(edit self, parent: Node, layers: [Layer]) -> List<Node> {
       }
     }
 
-    if @needs_children(node, deeper) { node.children = @children(node, deeper) }
+    if @needs_children(parent, node, deeper) { node.children = @children(node, deeper) }
     children.push(node)
   }
 
@@ -88,8 +91,9 @@ fn Surveyor.look(self, parent: Node, path: HomePath, layers: [Layer]) -> Node {
 }
 
 // This keeps the survey out of caches, and out of the parts of the home that the list ignores.
-fn Surveyor.needs_children(self, node: Node, layers: [Layer]) -> Bool {
+fn Surveyor.needs_children(self, parent: Node, node: Node, layers: [Layer]) -> Bool {
   if node.item is not none and not node.is_folder() { return false }
+  if parent.link is not none { return true }  // A link that's being split may hide symbolic links.
   if node.layer() is some(layer) {
     has_nothing_to_move = node.link == layer or (node.item is none and node.stored is not none)
     return not (has_nothing_to_move and @rules.allows_whole(node.path, layer))

@@ -1,0 +1,58 @@
+// The lines that describe a plan to the user.
+import ./home_path { HomePath }
+import ./plan { Part, Remark, Step }
+import ./rules { Layer, Tie }
+import ./site
+
+pub fn step_lines(step: Step) -> List<Text> {
+  match step {
+    :store(cleared, from) => {
+      to = layer_name(cleared.layer)
+      if from is some(layer) {
+        [line("copy", cleared.path, " from {layer_name(layer)} to {to}")]
+      } else {
+        [line("move", cleared.path, " to {to}")]
+      }
+    }
+    :set_mode(cleared, mode) => [
+      line("chmod", cleared.path, " in {layer_name(cleared.layer)} to {mode.to_radix(8, 3)}"),
+    ]
+    :create(parts) | :replace(parts) => parts.map(part => part_line(part))
+    :unlink(path) => [line("unlink", path, ", whose managed copy is gone")]
+  }
+}
+
+fn part_line(part: Part) -> Text {
+  match part {
+    :link(cleared) => {
+      slash = if cleared.is_folder { "/" } else { "" }
+      line("link", cleared.path, "{slash} to {layer_name(cleared.layer)}")
+    }
+    :folder(path, _) => line("mkdir", path)
+    :file(path, _) | :symlink(path, _) => line("restore", path)
+  }
+}
+
+table explanation(remark: Remark) -> Str {
+  :local             => "stays local"
+  :not_a_file        => "isn't adopted, since it's a symbolic link or a special file"
+  :split_for_local   => "is split, to leave room for local files"
+  :split_for_variant => "is split, since part of it is in another layer"
+  :split_for_others  => "is split, since part of it can't be moved"
+  :absent            => "is listed, but is neither here nor in the managed folder"
+}
+
+pub fn remark_line(path: HomePath, remark: Remark) -> Text {
+  line("note", path, " {explanation(remark)}")
+}
+
+pub fn tie_line(tie: Tie) -> Text {
+  variants = [tie.first, tie.second].map(variant => "{variant.name} (line {variant.line})")
+  "{tie.path.shown()}: the variants {variants.join(" and ")} tie on this machine"
+}
+
+fn line(verb: Str, path: HomePath, rest: Str = "") -> Text {
+  "{verb.pad_end(7)} {path.shown()}{rest}"
+}
+
+fn layer_name(layer: Layer) -> Text { site.in_layer(layer, HomePath {}).at }
