@@ -6,8 +6,9 @@ import system
 import unix { Process }
 import ./list_file { BadLine }
 import ./machine { Machine }
-import ./plan
-import ./rules { Tie }
+import ./obstacles
+import ./plan { Plan }
+import ./rules { Rules, Tie }
 import ./site { Site }
 import ./survey
 import ./wording
@@ -28,6 +29,9 @@ Options is cli.Cli {
 
 // The command can't begin, for a reason that the message gives.
 type CannotStart { message: Text }
+
+// The plan can't be carried out safely, so nothing has changed.
+type Stopped { reasons: List<Text> }
 
 const exit_stopped: u8 = 1
 const exit_cannot_start: u8 = 2
@@ -64,11 +68,22 @@ fn open_site(options: Options) -> Site {
   }
 }
 
+fn checked_plan(folders: Site, in_force: Rules) -> Plan {
+  surveyed = survey.take_survey(folders, in_force)
+  planned = plan.make(surveyed, in_force)
+  found = obstacles.find(surveyed, planned, in_force, folders.store_path)
+  if not found.is_empty() {
+    fail Stopped { reasons: found.map(obstacle => wording.obstacle_line(obstacle, folders)) }
+  }
+
+  planned
+}
+
 fn run(options: Options) {
   folders = open_site(options)
   listing = list_file.parse(folders.store.read_text(list_file.file_name), folders.store_in_home())
   in_force = rules.for_machine(listing, this_machine(options))
-  planned = plan.make(survey.take_survey(folders, in_force), in_force)
+  planned = checked_plan(folders, in_force)
 
   for step in planned.steps { print_lines(wording.step_lines(step)) }
   print_lines(planned.remarks.map(((path, remark)) => wording.remark_line(path, remark)))
@@ -89,6 +104,10 @@ fn main() -> u8 {
   run(options) catch failure {
     return match failure {
       Tie(tie) => report(exit_stopped, wording.tie_line(tie))
+      Stopped(stopped) => {
+        for reason in stopped.reasons { _ = report(exit_stopped, reason) }
+        exit_stopped
+      }
       BadLine(bad) => report(exit_cannot_start, "{list_file.file_name}:{bad.line}: {bad.message}")
       CannotStart(e) => report(exit_cannot_start, e.message)
       settings.Invalid(e) => report(exit_cannot_start, "{e}")

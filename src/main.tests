@@ -105,3 +105,48 @@ test "the managed folder is never moved into itself" with scenarios {
       == refusal(2, "the managed folder can't be the home folder, or hold it")
   })
 }
+
+test "every copy that differs from the managed one is reported" with scenarios {
+  with_home(() => {
+    lay_out(["a = mine", "settings/common/a = theirs", "b/c/", "settings/common/b/c = 1"])
+    write_list("adopt a\nadopt b")
+    expect run_command("plan") == CommandResult {
+      exit_code: 1,
+      stderr: """
+        adopt: ~/a differs from /home/settings/common/a, so delete the one you don't want
+        adopt: ~/b/c differs from /home/settings/common/b/c, so delete the one you don't want
+
+        """,
+    }
+  })
+}
+
+test "someone else's link stops the plan only if the list depends on it" with scenarios {
+  with_home(() => {
+    lay_out(["app/token = 1", "alias -> app"])
+    write_list("adopt alias")
+    expect run_command("plan")
+      == refusal(1, "~/alias is listed, but it's a symbolic link or a special file")
+    write_list("adopt alias/token")
+    expect run_command("plan")
+      == refusal(1, "~/alias isn't an ordinary folder, but a path in it is listed")
+    write_list("adopt app\nlocal alias/token")
+    expect run_command("plan")
+      == refusal(1, "~/alias is a symbolic link, so mark what's local in it by its real path")
+    write_list("adopt app\nlocal */cache\nlocal alias")
+    expect run_command("plan").exit_code == 0
+  })
+}
+
+test "a folder isn't split if a link in it would then lead elsewhere" with scenarios {
+  with_home(() => {
+    lay_out(["app -> /home/settings/common/app", "settings/common/app/sub/up -> ../../other"])
+    write_list("adopt app")
+    expect run_command("plan") == printed("Nothing to do.")
+    write_list("adopt app\nlocal app/cache")
+    expect run_command("plan") == refusal(
+      1,
+      "~/app/sub/up is a symbolic link that would lead elsewhere from outside the managed folder",
+    )
+  })
+}

@@ -58,6 +58,14 @@ pub fn Mark.covers(self, path: HomePath) -> Bool {
   any i in @leading.size..path.names.size { last.matches(path.names[i]) }
 }
 
+// Whether the mark goes down through `path`, and gives its last name in full.
+pub fn Mark.names_as_folder(self, path: HomePath) -> Bool {
+  depth = path.names.size
+  @touches(path)
+    and @leading.get(depth - 1) is some(:exact(_))
+    and (depth < @leading.size or @at_any_depth is not none)
+}
+
 // A folder that a mark doesn't touch can never hold anything that it covers.
 pub proof fn covering_touches_folders_above(mark: Mark, path: HomePath, folder: HomePath) {
   require mark.covers(path), path.is_within(folder)

@@ -1,8 +1,9 @@
 // The lines that describe a plan to the user.
 import ./home_path { HomePath }
+import ./obstacles { Obstacle }
 import ./plan { Part, Remark, Step }
 import ./rules { Layer, Tie }
-import ./site
+import ./site { Site }
 
 pub fn step_lines(step: Step) -> List<Text> {
   match step {
@@ -44,6 +45,21 @@ table explanation(remark: Remark) -> Str {
 
 pub fn remark_line(path: HomePath, remark: Remark) -> Text {
   line("note", path, " {explanation(remark)}")
+}
+
+pub fn obstacle_line(obstacle: Obstacle, folders: Site) -> Text {
+  match obstacle {
+    :differs(now, wanted) =>
+      "{folders.shown(now)} differs from {folders.shown(wanted)}, so delete the one you don't want"
+    :not_adoptable(path) => "{path.shown()} is listed, but it's a symbolic link or a special file"
+    :not_a_folder(path) => "{path.shown()} isn't an ordinary folder, but a path in it is listed"
+    :mark_behind_link(path) =>
+      "{path.shown()} is a symbolic link, so mark what's local in it by its real path"
+    :special_in_store(location) =>
+      "{folders.shown(location)} is a special file that can't be moved home, so remove it first"
+    :link_would_change(path) =>
+      "{path.shown()} is a symbolic link that would lead elsewhere from outside the managed folder"
+  }
 }
 
 pub fn tie_line(tie: Tie) -> Text {
