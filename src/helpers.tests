@@ -44,3 +44,17 @@ pub fn site_with(things: [Str]) -> Site {
 pub fn rules_of(text: Str) -> Rules {
   rules.for_machine(list_file.parse(text), Machine { host: "desk", os: "linux", arch: "x86_64" })
 }
+
+// All that's below /home but the list, as `lay_out` takes it. Only empty folders are shown.
+pub fn on_disk(folder: Str = "") -> List<Text> {
+  io.list(home_file(folder)).flat_map(entry => {
+    path = "{folder}{entry.name}"
+    match entry.stat.kind {
+      :folder if io.list_names(home_file(path)).is_empty() => ["{path}/"]
+      :folder => on_disk("{path}/")
+      :link => ["{path} -> {file_details.link_target(home_file(path)).utf8_lossy()}"]
+      _ if entry.name == "adopt.list" => List<Text>()
+      else => ["{path} = {io.read_text(home_file(path))}"]
+    }
+  })
+}

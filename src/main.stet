@@ -4,6 +4,7 @@ import io
 import settings
 import system
 import unix { Process }
+import ./changes { Refusal }
 import ./list_file { BadLine }
 import ./machine { Machine }
 import ./obstacles
@@ -21,7 +22,8 @@ data Options {
 }
 
 type Command =
-  | plan  // show what would change, and change nothing
+  | plan   // show what would change, and change nothing
+  | apply  // move the settings and link them back
 
 Options is cli.Cli {
   store as "--store FOLDER", host as "--host NAME", command as "COMMAND"
@@ -33,9 +35,12 @@ type CannotStart { message: Text }
 // The plan can't be carried out safely, so nothing has changed.
 type Stopped { reasons: List<Text> }
 
+// A step gave up. Those before it have been carried out.
+type Unfinished { message: Text }
+
 const exit_stopped: u8 = 1
 const exit_cannot_start: u8 = 2
-const exit_disk_failed: u8 = 3
+const exit_unfinished: u8 = 3
 
 fn this_machine(options: Options) -> Machine {
   host = options.host else match Process.host_name() {
@@ -81,11 +86,21 @@ fn checked_plan(folders: Site, in_force: Rules) -> Plan {
 
 fn run(options: Options) {
   folders = open_site(options)
+  _lock = folders.store.lock(shared: options.command is :plan)
   listing = list_file.parse(folders.store.read_text(list_file.file_name), folders.store_in_home())
   in_force = rules.for_machine(listing, this_machine(options))
   planned = checked_plan(folders, in_force)
 
-  for step in planned.steps { print_lines(wording.step_lines(step)) }
+  for step in planned.steps {
+    if options.command is :apply {
+      changes.carry_out(folders, step) catch Refusal(refusal) {
+        fail Unfinished { message: wording.refusal_line(refusal, folders) }
+      }
+    }
+
+    print_lines(wording.step_lines(step))
+  }
+
   print_lines(planned.remarks.map(((path, remark)) => wording.remark_line(path, remark)))
   if planned.steps.is_empty() { Console.print("Nothing to do.") }
 }
@@ -111,7 +126,8 @@ fn main() -> u8 {
       BadLine(bad) => report(exit_cannot_start, "{list_file.file_name}:{bad.line}: {bad.message}")
       CannotStart(e) => report(exit_cannot_start, e.message)
       settings.Invalid(e) => report(exit_cannot_start, "{e}")
-      io.Error(e) => report(exit_disk_failed, e.unquoted())
+      Unfinished(e) => report(exit_unfinished, e.message)
+      io.Error(e) => report(exit_unfinished, e.unquoted())
     }
   }
 

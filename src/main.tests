@@ -1,6 +1,7 @@
 // These tests run the real main on a simulated machine.
-import server/scenarios { CommandResult, run_command, write_file }
-import ./helpers { lay_out }
+import file_details
+import server/scenarios { CommandResult, main_host, run_command, write_file }
+import ./helpers { home_file, lay_out, on_disk }
 
 fn with_home(scene: fn()) {
   scenarios.run(main, autostart: false, settings: ["HOME=/home"], scene)
@@ -9,6 +10,13 @@ fn with_home(scene: fn()) {
 fn write_list(text: Str) { write_file("/home/settings/adopt.list", text) }
 
 fn printed(lines: Str) -> CommandResult { CommandResult { stdout: "{lines}\n" } }
+
+fn succeed(command: Str) {
+  outcome = run_command(command)
+  expect (outcome.exit_code, outcome.stderr) == (0, "")
+}
+
+fn mode_of(path: Str) -> Int? { file_details.metadata(home_file(path), follow: true)?.mode }
 
 fn refusal(exit_code: Int, message: Str) -> CommandResult {
   CommandResult { exit_code, stderr: "adopt: {message}\n" }
@@ -148,5 +156,111 @@ test "a folder isn't split if a link in it would then lead elsewhere" with scena
       1,
       "~/app/sub/up is a symbolic link that would lead elsewhere from outside the managed folder",
     )
+  })
+}
+
+test "apply does what the plan said, and then there's nothing to do" with scenarios {
+  with_home(() => {
+    lay_out(["gh/config = 1", "gh/token = 2", "vim/colors/dark = 3", "vim/undo/"])
+    write_list("adopt gh\nadopt vim\nlocal gh/token")
+    before = on_disk()
+    planned = run_command("plan")
+    expect on_disk() == before
+    expect run_command("apply") == planned
+    expect on_disk() == [
+      "gh/config -> /home/settings/common/gh/config",
+      "gh/token = 2",
+      "settings/common/gh/config = 1",
+      "settings/common/vim/colors/dark = 3",
+      "settings/common/vim/undo/",
+      "vim -> /home/settings/common/vim",
+    ]
+    expect run_command("apply").stdout.ends_with("Nothing to do.\n")
+  })
+}
+
+test "a split folder becomes one link once nothing in it is local" with scenarios {
+  with_home(() => {
+    lay_out(["app/a = 1", "app/b = 2"])
+    write_list("adopt app\nlocal app/b")
+    succeed("apply")
+    write_list("adopt app")
+    succeed("apply")
+    expect on_disk() == [
+      "app -> /home/settings/common/app",
+      "settings/common/app/a = 1",
+      "settings/common/app/b = 2",
+    ]
+  })
+}
+
+test "a new variant starts as a copy of what the machine had" with scenarios {
+  with_home(() => {
+    lay_out(["git/config = 1", "git/ignore = 2"])
+    write_list("adopt git")
+    succeed("apply")
+    write_list("adopt git\nvariant git/config work host=desk")
+    succeed("apply --host desk")
+    expect on_disk() == [
+      "git/config -> /home/settings/variants/work/git/config",
+      "git/ignore -> /home/settings/common/git/ignore",
+      "settings/common/git/config = 1",
+      "settings/common/git/ignore = 2",
+      "settings/variants/work/git/config = 1",
+    ]
+  })
+}
+
+test "a symbolic link stays in the home, where it means what it did" with scenarios {
+  with_home(() => {
+    lay_out(["app/a = 1", "app/up -> ../other", "other = 2"])
+    write_list("adopt app")
+    succeed("apply")
+    expect on_disk() == [
+      "app/a -> /home/settings/common/app/a",
+      "app/up -> ../other",
+      "other = 2",
+      "settings/common/app/a = 1",
+    ]
+  })
+}
+
+test "a link whose managed copy is gone is removed" with scenarios {
+  with_home(() => {
+    lay_out(["token -> /home/settings/common/token"])
+    write_list("local token")
+    expect run_command("apply") == printed("unlink  ~/token, whose managed copy is gone")
+    expect on_disk() == []
+  })
+}
+
+test "what was private stays private, and what could run still can" with scenarios {
+  with_home(() => {
+    lay_out([
+      "ssh/config = 1",
+      "key = 2",
+      "script = 3",
+      "settings/common/key = 2",
+      "settings/common/ssh/",
+    ])
+    for (path, mode) in [("ssh", 0o700), ("key", 0o600), ("script", 0o755)] {
+      file_details.chmod(home_file(path), mode)
+    }
+
+    write_list("adopt ssh/config\nadopt key\nadopt script")
+    succeed("apply")
+    expect mode_of("settings/common/ssh") == 0o700
+    expect mode_of("key") == 0o600 and mode_of("script") == 0o755
+  })
+}
+
+test "a disk that can't swap names keeps its file" with scenarios {
+  with_home(() => {
+    lay_out(["a = 1"])
+    write_list("adopt a")
+    main_host().edit_disk(disk => { disk.supports_swaps = false })
+    expect run_command("apply").stderr
+      == "adopt: ~/a is on a disk that can't swap two names in one step\n"
+    expect on_disk() == ["a = 1", "settings/common/a = 1"]
   })
 }

@@ -137,6 +137,17 @@ pub fn Site.reads_alike(self, before: Location, after: Location, path: HomePath)
     and @names(from).all(name => @reads_alike(from.child(name), to.child(name), path.child(name)))
 }
 
+// Whether removing `spare` would lose nothing, because `kept` has its own copy of all that it
+// holds. Both stand for `path`.
+pub fn Site.is_spare(self, spare: Location, kept: Location, path: HomePath) -> Bool {
+  item = @item(spare) else return true
+  if @follow(spare, path) != spare { return true }  // A link of ours holds nothing itself.
+  other = @follow(kept, path)
+  if other == spare { return false }
+  if item.kind is not :folder { return @same_leaf(item, spare, other) }
+  @names(spare).all(name => @is_spare(spare.child(name), other.child(name), path.child(name)))
+}
+
 fn Site.same_leaf(self, item: Item, from: Location, to: Location) -> Bool {
   match item.kind {
     :file => @item(to)?.kind is some(:file) and @same_bytes(from, to)

@@ -1,4 +1,5 @@
 // The lines that describe a plan to the user.
+import ./changes { Refusal }
 import ./home_path { HomePath }
 import ./obstacles { Obstacle }
 import ./plan { Part, Remark, Step }
@@ -59,6 +60,17 @@ pub fn obstacle_line(obstacle: Obstacle, folders: Site) -> Text {
       "{folders.shown(location)} is a special file that can't be moved home, so remove it first"
     :link_would_change(path) =>
       "{path.shown()} is a symbolic link that would lead elsewhere from outside the managed folder"
+  }
+}
+
+pub fn refusal_line(refusal: Refusal, folders: Site) -> Text {
+  match refusal {
+    :in_use(location) => "{folders.shown(location)} is open for writing, so close its program first"
+    :changed(location) => "{folders.shown(location)} changed after the plan was made"
+    :cannot_swap(location) =>
+      "{folders.shown(location)} is on a disk that can't swap two names in one step"
+    :not_spare(location) =>
+      "{folders.shown(location)} holds bytes that are nowhere else, so look at it and remove it"
   }
 }
 

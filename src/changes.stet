@@ -1,0 +1,205 @@
+// Carries out the steps of a plan.
+//
+// Whatever is new is built in a draft folder and synced, and then takes its place in one rename or
+// swap. So every path reads the same bytes at every moment, wherever a crash comes. What a swap
+// displaces is left in a spare folder, and is removed only if its bytes are kept elsewhere.
+import file_details
+import system
+import unix { FileControl }
+import ./home_path { HomePath, draft_name, spare_name }
+import ./plan { Part, Parts, Step }
+import ./rules { Cleared, Layer }
+import ./site { Location, Mode, Site, in_home, in_layer }
+
+// Why a step gave up, apart from a failing disk. Nothing has been lost.
+pub type Refusal =
+  | in_use(Location)
+  | changed(Location)
+  | cannot_swap(Location)
+  | not_spare(Location)
+
+type Editor { site: read Site }
+
+pub fn carry_out(folders: Site, step: Step) { Editor { site: folders }.carry_out(step) }
+
+fn Editor.carry_out(self, step: Step) {
+  match step {
+    :store(cleared, _) => @store_copy(cleared)
+    :set_mode(cleared, mode) => @set_mode(in_layer(cleared.layer, cleared.path), mode)
+    :create(parts) => @create(parts)
+    :replace(parts) => @replace(parts)
+    :unlink(path) => {
+      if @site.item(@site.locate(path)) is not none { fail Refusal.changed(in_home(path)) }
+      @site.home.remove(path.relative())
+    }
+  }
+}
+
+fn Editor.store_copy(self, cleared: Cleared) {
+  (parent, name) = cleared.path.split_last()
+  @make_layer_folders(cleared.layer, parent)
+  drafts = @new_draft_folder(Location { area: :store, at: "" })
+  @copy_tree(@site.locate(cleared.path), drafts.child(name), cleared.path)
+  @site.store.sync_tree(drafts.at)
+  @site.store.rename_new(drafts.child(name).at, in_layer(cleared.layer, cleared.path).at)
+  @site.store.remove(drafts.at)
+}
+
+// A file may be private only because a folder above it is, so the layer's folders are as closed as
+// those in the home.
+fn Editor.make_layer_folders(self, layer: Layer, path: HomePath) {
+  for depth in 0..=path.names.size {
+    folder = HomePath { names: copy path.names[..depth] }
+    original = @site.item(@site.locate(folder)) else fail Refusal.changed(in_home(folder))
+    location = in_layer(layer, folder)
+    if @site.item(location) is some(existing) and existing.kind is :folder {
+      mode = site.merged_mode(original.mode, existing.mode)
+      if mode != existing.mode { @set_mode(location, mode) }
+    } else {
+      @site.store.make_folders(location.at, mode: original.mode | 0o700)
+    }
+  }
+}
+
+fn Editor.create(self, parts: Parts) {
+  path = parts[0].path()
+  drafts = @build(parts)
+  @site.home.rename_new(drafts.child(path.split_last().1).at, path.relative())
+  @site.home.remove(drafts.at)
+}
+
+fn Editor.replace(self, parts: Parts) {
+  path = parts[0].path()
+  (parent, name) = path.split_last()
+  drafts = @build(parts)
+  @check_closed(in_home(path))
+  if not @site.reads_alike(in_home(path), drafts.child(name), path) {
+    fail Refusal.changed(in_home(path))
+  }
+
+  // A draft is thrown away unseen, so it changes its name before it can hold anything of hers.
+  spares = in_home(parent).child(spare_name)
+  @site.home.rename_new(drafts.at, spares.at)
+  is_swapped = @site.home.swap(spares.child(name).at, path.relative())
+  @discard(spares.child(name), path)
+  @site.home.remove(spares.at)
+  if not is_swapped { fail Refusal.cannot_swap(in_home(path)) }
+}
+
+// Makes the parts in a draft folder beside the first of them, and returns that folder.
+fn Editor.build(self, parts: Parts) -> Location {
+  parent = parts[0].path().split_last().0
+  drafts = @new_draft_folder(in_home(parent))
+  for part in parts {
+    @make_part(part, drafts.child(part.path().names[parent.names.size..].join("/")))
+  }
+
+  @site.home.sync_tree(drafts.at)
+  drafts
+}
+
+fn Editor.make_part(self, part: Part, at: Location) {
+  match part {
+    :link(cleared) => {
+      @make_durable(in_layer(cleared.layer, cleared.path))
+      @make_link(@site.link_target(cleared.layer, cleared.path), at)
+    }
+    :folder(_, mode) => @make_folder(at, mode)
+    :file(path, from) => @copy_file(in_layer(from, path), at)
+    :symlink(_, target) => @make_link(target, at)
+  }
+}
+
+// Removes a copy of what `path` reads.
+fn Editor.discard(self, spare: Location, path: HomePath) {
+  @make_durable(in_home(path))
+  if not @site.is_spare(spare, in_home(path), path) { fail Refusal.not_spare(spare) }
+  @unlock_folders(spare)
+  @site.top(spare.area).remove_tree(spare.at)
+}
+
+fn Editor.new_draft_folder(self, parent: Location) -> Location {
+  drafts = parent.child(draft_name)
+  @site.top(drafts.area).remove_tree(drafts.at, durable: false)
+  @make_folder(drafts, 0o700)
+  drafts
+}
+
+fn Editor.copy_tree(self, source: Location, to: Location, path: HomePath) {
+  from = @site.follow(source, path)
+
+  // A link of ours whose managed copy is gone has nothing to copy.
+  item = @site.item(from) else return
+  match item.kind {
+    :file => @copy_file(from, to)
+    :folder => {
+      @make_folder(to, item.mode)
+      for name in @site.names(from) {
+        @copy_tree(from.child(name), to.child(name), path.child(name))
+      }
+    }
+    :link(_) | :special => fail Refusal.changed(from)
+  }
+}
+
+fn Editor.copy_file(self, from: Location, to: Location) {
+  @check_closed(from)
+  original = @site.top(from.area).open(from.at)
+  duplicate = @site.top(to.area).create_new(to.at, replacing: none, mode: 0o600)
+  original.fail_if_changed(() => original.read_with(chunk => duplicate.add(chunk)))
+  if not file_details.copy_permissions(original, duplicate) { fail duplicate.error(:denied) }
+  file_details.set_metadata(duplicate, modified: original.stat().modified)
+}
+
+// A program that has a file open would go on writing to the copy that's about to be removed.
+fn Editor.check_closed(self, location: Location) {
+  if @site.is_folder(location) {
+    for name in @site.names(location) { @check_closed(location.child(name)) }
+  } else if @site.top(location.area).is_open_for_writing(location.at) == true {
+    fail Refusal.in_use(location)
+  }
+}
+
+// A run that was killed, or another program, may have left this or its name unsynced.
+fn Editor.make_durable(self, location: Location) {
+  top = @site.top(location.area)
+  match @site.item(location)?.kind {
+    some(:folder) => top.sync_tree(location.at)
+    some(:file) => top.sync(location.at)
+    some(:link(_) | :special) | none => {}
+  }
+
+  var above = location.at
+  while above.cut_last('/') is (folder, some(_)) {
+    top.sync(folder)
+    above = Text(folder)
+  }
+
+  top.sync()
+}
+
+// The owner can always write in a folder that's made here, or nothing could be put in it.
+fn Editor.make_folder(self, location: Location, mode: Mode) {
+  @site.top(location.area).make_folders(location.at, mode: 0o700, durable: false)
+  @set_mode(location, mode | 0o700)
+}
+
+// Nothing can be removed from a folder that's read-only.
+fn Editor.unlock_folders(self, location: Location) {
+  if @site.item(location) is some(item) and item.kind is :folder {
+    if (item.mode & 0o700) != 0o700 { @set_mode(location, item.mode | 0o700) }
+    for name in @site.names(location) { @unlock_folders(location.child(name)) }
+  }
+}
+
+fn Editor.set_mode(self, location: Location, mode: Mode) {
+  file_details.set_metadata(@site.top(location.area), location.at, mode: mode)
+}
+
+fn Editor.make_link(self, target: Str, at: Location) {
+  @site.top(at.area).with_parent(at.at, (parent, name) => {
+    bytes = system.raw_name_bytes(target)
+    made = FileControl.any_link_in(bytes, parent.handle, system.raw_name_bytes(name))
+    if made is :failed(reason) { fail reason }
+  })
+}
