@@ -28,6 +28,7 @@ fn Editor.carry_out(self, step: Step) {
     :set_mode(cleared, mode) => @set_mode(in_layer(cleared.layer, cleared.path), mode)
     :create(parts) => @create(parts)
     :replace(parts) => @replace(parts)
+    :evict(path, layer) => @discard(in_layer(layer, path), path)
     :unlink(path) => {
       if @site.item(@site.locate(path)) is not none { fail Refusal.changed(in_home(path)) }
       @site.home.remove(path.relative())
@@ -113,6 +114,7 @@ fn Editor.make_part(self, part: Part, at: Location) {
 // Removes a copy of what `path` reads.
 fn Editor.discard(self, spare: Location, path: HomePath) {
   @make_durable(in_home(path))
+  @check_closed(spare)
   if not @site.is_spare(spare, in_home(path), path) { fail Refusal.not_spare(spare) }
   @unlock_folders(spare)
   @site.top(spare.area).remove_tree(spare.at)

@@ -264,3 +264,35 @@ test "a disk that can't swap names keeps its file" with scenarios {
     expect on_disk() == ["a = 1", "settings/common/a = 1"]
   })
 }
+
+test "marking something local splits its folder, and brings it out of the managed one"
+    with scenarios {
+  with_home(() => {
+    lay_out(["app/themes/dark = 1"])
+    write_list("adopt app")
+    succeed("apply")
+    lay_out(["app/cache/blob = 2", "app/token = 3", "app/themes/login -> ../token"])
+    write_list("adopt app\nlocal app/cache\nlocal app/token")
+    succeed("apply")
+    expect on_disk() == [
+      "app/cache/blob = 2",
+      "app/themes/dark -> /home/settings/common/app/themes/dark",
+      "app/themes/login -> ../token",
+      "app/token = 3",
+      "settings/common/app/themes/dark = 1",
+      "settings/common/app/themes/login -> ../token",
+    ]
+  })
+}
+
+test "another version of a local file is pointed out, and not removed or linked" with scenarios {
+  with_home(() => {
+    lay_out(["a = mine", "settings/common/a = theirs", "settings/variants/work/b = theirs"])
+    write_list("local a\nlocal b")
+    expect run_command("apply") == printed("""
+      note    ~/a is local, but common has another version for you to remove
+      note    ~/b is local, but variants/work has another version for you to remove
+      Nothing to do.
+      """)
+  })
+}

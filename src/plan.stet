@@ -19,6 +19,8 @@ pub type Step =
   | create(Parts)  // Fills a path that has nothing.
   | replace(Parts)
   | unlink(HomePath)  // Removes a link of ours that leads to nothing.
+  // Removes the managed copy of something local, once the home has its own.
+  | evict(HomePath, Layer)
 
 pub type Parts = List<Part> where it.size > 0
 
@@ -30,6 +32,7 @@ pub type Remark =
   | split_for_variant
   | split_for_others
   | absent
+  | left_in(Layer)
 
 pub data Plan { steps: List<Step> = [], remarks: List<(HomePath, Remark)> = [] }
 
@@ -45,7 +48,16 @@ type Planner { rules: read Rules, plan: Plan = Plan {} }
 pub fn make(survey: Survey, rules: Rules) -> Plan {
   var planner = Planner { rules }
   for node in survey.top { planner.visit(node) }
-  planner.plan
+  var plan = take planner.plan
+  for stray in survey.strays {
+    if stray.is_redundant {
+      plan.steps.push(:evict(stray.path, stray.layer))
+    } else {
+      plan.remarks.push((stray.path, :left_in(stray.layer)))
+    }
+  }
+
+  plan
 }
 
 // Plans for a node whose parent is an ordinary folder, and stays one.

@@ -17,7 +17,10 @@ pub data Node {
   children: List<Node> = [],
 }
 
-pub data Survey { top: List<Node> }
+// A copy of something local in the managed folder. It's redundant if the home reads the same.
+pub data Stray { path: HomePath, layer: Layer, is_redundant: Bool }
+
+pub data Survey { top: List<Node>, strays: List<Stray> }
 
 // The layer that this path should be linked to. One that's no longer listed stays as it is.
 pub fn Node.layer(self) -> Layer? {
@@ -37,12 +40,13 @@ pub fn Node.content(self) -> Item? { @item else @stored }
 
 pub fn Node.is_folder(self) -> Bool { @item?.kind is some(:folder) }
 
-type Surveyor { site: read Site, rules: read Rules }
+type Surveyor { site: read Site, rules: read Rules, strays: List<Stray> = [] }
 
 pub fn take_survey(site: Site, rules: Rules) -> Survey {
   var surveyor = Surveyor { site, rules }
   home = Node { path: HomePath {}, role: :unlisted, item: site.item(in_home(HomePath {})) }
-  Survey { top: surveyor.children(home, site.layers()) }
+  top = surveyor.children(home, site.layers())
+  Survey { top, strays: surveyor.strays }
 }
 
 // `layers` are those that have `parent` as a folder.
@@ -54,6 +58,8 @@ fn Surveyor.children(edit self, parent: Node, layers: [Layer]) -> List<Node> {
   var children = List<Node>()
   for name in names.keys().sorted() {
     var node = @look(parent, parent.path.child(name), layers)
+    if node.role is :local and parent.role is not :local { @find_strays(node, layers) }
+
     deeper = layers.filter(layer => @site.is_folder(in_layer(layer, node.path)))
     for layer in deeper {
       if @site.item(in_layer(layer, node.path)) is some(folder) {
@@ -88,6 +94,15 @@ fn Surveyor.look(self, parent: Node, path: HomePath, layers: [Layer]) -> Node {
   }
 
   node
+}
+
+fn Surveyor.find_strays(edit self, node: Node, layers: [Layer]) {
+  for layer in layers {
+    location = in_layer(layer, node.path)
+    if @site.item(location) is none { continue }
+    is_redundant = node.item is not none and @site.reads_alike(location, node.location(), node.path)
+    @strays.push(Stray { path: node.path, layer, is_redundant })
+  }
 }
 
 // This keeps the survey out of caches, and out of the parts of the home that the list ignores.

@@ -20,6 +20,7 @@ pub fn step_lines(step: Step) -> List<Text> {
       line("chmod", cleared.path, " in {layer_name(cleared.layer)} to {mode.to_radix(8, 3)}"),
     ]
     :create(parts) | :replace(parts) => parts.map(part => part_line(part))
+    :evict(path, layer) => [line("remove", path, " from {layer_name(layer)}, since it's local")]
     :unlink(path) => [line("unlink", path, ", whose managed copy is gone")]
   }
 }
@@ -35,13 +36,16 @@ fn part_line(part: Part) -> Text {
   }
 }
 
-table explanation(remark: Remark) -> Str {
-  :local             => "stays local"
-  :not_a_file        => "isn't adopted, since it's a symbolic link or a special file"
-  :split_for_local   => "is split, to leave room for local files"
-  :split_for_variant => "is split, since part of it is in another layer"
-  :split_for_others  => "is split, since part of it can't be moved"
-  :absent            => "is listed, but is neither here nor in the managed folder"
+fn explanation(remark: Remark) -> Text {
+  match remark {
+    :local => "stays local"
+    :not_a_file => "isn't adopted, since it's a symbolic link or a special file"
+    :split_for_local => "is split, to leave room for local files"
+    :split_for_variant => "is split, since part of it is in another layer"
+    :split_for_others => "is split, since part of it can't be moved"
+    :absent => "is listed, but is neither here nor in the managed folder"
+    :left_in(layer) => "is local, but {layer_name(layer)} has another version for you to remove"
+  }
 }
 
 pub fn remark_line(path: HomePath, remark: Remark) -> Text {
