@@ -24,6 +24,8 @@ pub fn carry_out(folders: Site, step: Step) { Editor { site: folders }.carry_out
 
 fn Editor.carry_out(self, step: Step) {
   match step {
+    :sweep(:drafts(drafts)) => @site.top(drafts.area).remove_tree(drafts.at)
+    :sweep(:spares(folder)) => @discard_spares(folder)
     :store(cleared, _) => @store_copy(cleared)
     :set_mode(cleared, mode) => @set_mode(in_layer(cleared.layer, cleared.path), mode)
     :create(parts) => @create(parts)
@@ -82,8 +84,7 @@ fn Editor.replace(self, parts: Parts) {
   spares = in_home(parent).child(spare_name)
   @site.home.rename_new(drafts.at, spares.at)
   is_swapped = @site.home.swap(spares.child(name).at, path.relative())
-  @discard(spares.child(name), path)
-  @site.home.remove(spares.at)
+  @discard_spares(parent)
   if not is_swapped { fail Refusal.cannot_swap(in_home(path)) }
 }
 
@@ -109,6 +110,12 @@ fn Editor.make_part(self, part: Part, at: Location) {
     :file(path, from) => @copy_file(in_layer(from, path), at)
     :symlink(_, target) => @make_link(target, at)
   }
+}
+
+fn Editor.discard_spares(self, folder: HomePath) {
+  spares = in_home(folder).child(spare_name)
+  for name in @site.names(spares) { @discard(spares.child(name), folder.child(name)) }
+  @site.home.remove(spares.at)
 }
 
 // Removes a copy of what `path` reads.

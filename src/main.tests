@@ -1,5 +1,6 @@
 // These tests run the real main on a simulated machine.
 import file_details
+import sim
 import server/scenarios { CommandResult, main_host, run_command, write_file }
 import ./helpers { home_file, lay_out, on_disk }
 
@@ -294,5 +295,92 @@ test "another version of a local file is pointed out, and not removed or linked"
       note    ~/b is local, but variants/work has another version for you to remove
       Nothing to do.
       """)
+  })
+}
+
+// Each kind of change: a list that has been applied, and the list that's applied next.
+table Change | first: Str                 | second: Str {
+  adopt      | ""                         | "adopt app"
+  split      | "adopt app"                | "adopt app\nlocal app/sub/token"
+  fold       | "adopt app\nlocal app/sub" | "adopt app"
+  variant    | "adopt app"                | "adopt app\nvariant app/a work os=linux"
+}
+
+fn prepare(change: Change) {
+  lay_out(["app/a = 1", "app/sub/token = 2"])
+  write_list(change.first)
+  succeed("apply")
+  write_list(change.second)
+}
+
+fn expect_the_same_bytes() {
+  expect io.read_text("/home/app/a") == "1" and io.read_text("/home/app/sub/token") == "2"
+}
+
+fn expect_finished() {
+  expect run_command("plan").stdout.ends_with("Nothing to do.\n")
+  expect not on_disk().any(thing => thing.contains(".adopt-"))
+}
+
+test "whatever fails, the bytes stay the same and another run finishes the work" with scenarios {
+  change = each(Change.all)
+  with_home(() => {
+    prepare(change)
+    _ = simulate(() => run_command("apply"))
+    expect_the_same_bytes()
+
+    succeed("apply")
+    scenarios.power_loss()
+    expect_the_same_bytes()
+
+    // The power cut can undo a last removal whose sync failed. That's tidied up by the next run.
+    outcome = run_command("apply")
+    expect outcome.exit_code == 0
+    expect not outcome.stdout.lines().any(line => line.words().first() is some("move" | "link"))
+    expect_finished()
+    if change is :split { expect not io.exists("/home/settings/common/app/sub/token") }
+  })
+}
+
+test "what was set aside is never swept if it's the only copy" with scenarios {
+  with_home(() => {
+    lay_out([".adopt-spare/a = newer", "a -> /home/settings/common/a", "settings/common/a = older"])
+    write_list("adopt a")
+    expect run_command("apply") == refusal(
+      1,
+      "~/.adopt-spare/a holds bytes that are nowhere else, so look at it and remove it",
+    )
+  })
+}
+
+test "two commands at once act as if one ran after the other" with scenarios {
+  second = each("plan", "apply")
+  with_home(() => {
+    prepare(:split)
+    scenarios.check_concurrent("apply", second)
+  })
+}
+
+test "an application that saves during a change never loses what it saved" with scenarios {
+  set_time_limit(120s)
+  change = each(Change.all)
+  operation = each(1..=400)
+  with_home(() => {
+    prepare(change)
+    (_, saved) = sim.pause_at_file_operation(
+      operation,
+      1m,
+      () => run_command("apply"),
+      _ => {
+        expect_the_same_bytes()
+        io.save("/home/app/sub/token", "saved")
+      },
+    )
+
+    if operation == 400 { expect saved is none }  // So no operation was left out.
+    if saved is not none {
+      _ = run_command("apply")
+      expect on_disk().any(thing => thing.ends_with("token = saved"))
+    }
   })
 }

@@ -12,9 +12,10 @@ pub type Obstacle =
   | mark_behind_link(HomePath)   // A local mark would miss the real path of what it names.
   | special_in_store(Location)   // It would have to be copied home.
   | link_would_change(HomePath)  // A symbolic link would lead elsewhere once it's in the home.
+  | only_copy(Location)          // An interrupted run set it aside, and it has changed since.
 
 pub fn find(survey: Survey, plan: Plan, rules: Rules, store_path: Str) -> List<Obstacle> {
-  var found = List<Obstacle>()
+  var found = survey.only_copies.map(location => Obstacle.only_copy(location))
   find_below(survey.top, rules, edit found)
 
   for step in plan.steps {

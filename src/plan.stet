@@ -2,7 +2,7 @@
 import ./home_path { HomePath }
 import ./rules { Cleared, Layer, Rules }
 import ./site { Mode }
-import ./survey { Node, Survey }
+import ./survey { Leftover, Node, Survey }
 
 // One thing to make in the home. A `symlink` is a copy of a link that isn't ours.
 pub type Part =
@@ -14,6 +14,7 @@ pub type Part =
 // No step changes what an existing path reads, so the work can stop after any of them. In a list
 // of parts, the first is the one that all the others are below.
 pub type Step =
+  | sweep(Leftover)
   | store(Cleared, from: Layer?)  // Copies what the path reads into its layer.
   | set_mode(Cleared, Mode)
   | create(Parts)  // Fills a path that has nothing.
@@ -47,6 +48,7 @@ type Planner { rules: read Rules, plan: Plan = Plan {} }
 
 pub fn make(survey: Survey, rules: Rules) -> Plan {
   var planner = Planner { rules }
+  for leftover in survey.leftovers { planner.plan.steps.push(:sweep(leftover)) }
   for node in survey.top { planner.visit(node) }
   var plan = take planner.plan
   for stray in survey.strays {

@@ -1,5 +1,5 @@
 // Collects the facts that a plan needs, so that planning doesn't have to touch the disk.
-import ./home_path { HomePath }
+import ./home_path { HomePath, draft_name, spare_name }
 import ./rules { Layer, Role, Rules }
 import ./site { Item, Location, Mode, Site, in_home, in_layer }
 
@@ -20,7 +20,15 @@ pub data Node {
 // A copy of something local in the managed folder. It's redundant if the home reads the same.
 pub data Stray { path: HomePath, layer: Layer, is_redundant: Bool }
 
-pub data Survey { top: List<Node>, strays: List<Stray> }
+// What an interrupted run left behind. The folder of spares is named by the folder that it's in.
+pub type Leftover = drafts(Location) | spares(HomePath)
+
+pub data Survey {
+  top: List<Node> = [],
+  strays: List<Stray> = [],
+  leftovers: List<Leftover> = [],
+  only_copies: List<Location> = [],  // spares that hold bytes which are nowhere else
+}
 
 // The layer that this path should be linked to. One that's no longer listed stays as it is.
 pub fn Node.layer(self) -> Layer? {
@@ -40,13 +48,14 @@ pub fn Node.content(self) -> Item? { @item else @stored }
 
 pub fn Node.is_folder(self) -> Bool { @item?.kind is some(:folder) }
 
-type Surveyor { site: read Site, rules: read Rules, strays: List<Stray> = [] }
+type Surveyor { site: read Site, rules: read Rules, found: Survey = Survey {} }
 
 pub fn take_survey(site: Site, rules: Rules) -> Survey {
   var surveyor = Surveyor { site, rules }
   home = Node { path: HomePath {}, role: :unlisted, item: site.item(in_home(HomePath {})) }
   top = surveyor.children(home, site.layers())
-  Survey { top, strays: surveyor.strays }
+  surveyor.find_drafts(Location { area: :store, at: "" })
+  Survey { ..surveyor.found, top }
 }
 
 // `layers` are those that have `parent` as a folder.
@@ -55,8 +64,14 @@ fn Surveyor.children(edit self, parent: Node, layers: [Layer]) -> List<Node> {
   if parent.is_folder() { names.extend(@site.names(parent.location())) }
   for layer in layers { names.extend(@site.names(in_layer(layer, parent.path))) }
 
+  if parent.is_folder() and parent.link is none {
+    if names.has(draft_name) { @find_drafts(parent.location()) }
+    if names.has(spare_name) { @find_spares(parent.path) }
+  }
+
   var children = List<Node>()
   for name in names.keys().sorted() {
+    if home_path.is_reserved(name) { continue }
     var node = @look(parent, parent.path.child(name), layers)
     if node.role is :local and parent.role is not :local { @find_strays(node, layers) }
 
@@ -101,7 +116,24 @@ fn Surveyor.find_strays(edit self, node: Node, layers: [Layer]) {
     location = in_layer(layer, node.path)
     if @site.item(location) is none { continue }
     is_redundant = node.item is not none and @site.reads_alike(location, node.location(), node.path)
-    @strays.push(Stray { path: node.path, layer, is_redundant })
+    @found.strays.push(Stray { path: node.path, layer, is_redundant })
+  }
+}
+
+fn Surveyor.find_drafts(edit self, folder: Location) {
+  drafts = folder.child(draft_name)
+  if @site.item(drafts) is not none { @found.leftovers.push(:drafts(drafts)) }
+}
+
+fn Surveyor.find_spares(edit self, folder: HomePath) {
+  spares = in_home(folder).child(spare_name)
+  if @site.item(spares) is none { return }
+  @found.leftovers.push(:spares(folder))
+  for name in @site.names(spares) {
+    path = folder.child(name)
+    if not @site.is_spare(spares.child(name), in_home(path), path) {
+      @found.only_copies.push(spares.child(name))
+    }
   }
 }
 

@@ -1,6 +1,6 @@
 // The lines that describe a plan to the user.
 import ./changes { Refusal }
-import ./home_path { HomePath }
+import ./home_path { HomePath, spare_name }
 import ./obstacles { Obstacle }
 import ./plan { Part, Remark, Step }
 import ./rules { Layer, Tie }
@@ -8,6 +8,8 @@ import ./site { Site }
 
 pub fn step_lines(step: Step) -> List<Text> {
   match step {
+    :sweep(:drafts(_)) => ["sweep   the draft that an interrupted run left"]
+    :sweep(:spares(folder)) => [line("sweep", folder.child(spare_name))]
     :store(cleared, from) => {
       to = layer_name(cleared.layer)
       if from is some(layer) {
@@ -56,6 +58,7 @@ pub fn obstacle_line(obstacle: Obstacle, folders: Site) -> Text {
   match obstacle {
     :differs(now, wanted) =>
       "{folders.shown(now)} differs from {folders.shown(wanted)}, so delete the one you don't want"
+    :only_copy(location) => refusal_line(:not_spare(location), folders)
     :not_adoptable(path) => "{path.shown()} is listed, but it's a symbolic link or a special file"
     :not_a_folder(path) => "{path.shown()} isn't an ordinary folder, but a path in it is listed"
     :mark_behind_link(path) =>
