@@ -10,11 +10,15 @@ pub data Listing {
   adopted: List<HomePath> = [],
   variants: Map<HomePath, List<Variant>> = Map(),
   local: List<Mark> = [],
+  released: List<Release> = [],
 }
+
+// On the machines that match, the path is an ordinary file or folder again.
+pub data Release { path: HomePath, conditions: Conditions }
 
 pub data BadLine { line: Int, message: Text }
 
-type Entry = blank | adopt(HomePath) | variant(HomePath, Variant) | local(Mark)
+type Entry = blank | adopt(HomePath) | variant(HomePath, Variant) | local(Mark) | release(Release)
 
 // A problem in a line whose number isn't known here.
 type Mistake { message: Text }
@@ -30,6 +34,7 @@ pub fn parse(text: Str, managed_folder: HomePath? = none) -> Listing {
     match entry {
       :blank => {}
       :local(mark) => listing.local.push(mark)
+      :release(release) => listing.released.push(release)
       :adopt(path) => {
         listing.adopted.push(path)
         wanted.push((line, path))
@@ -56,6 +61,8 @@ fn parse_entry(text: Str, line: Int) -> Entry {
     [] => :blank
     ["adopt", path] => :adopt(parse_path(path))
     ["local", pattern] => :local(parse_mark(pattern))
+    ["release", path, ..] =>
+      :release(Release { path: parse_path(path), conditions: parse_conditions(words[2..]) })
     ["variant", path, name, _, ..] => {
       if not home_path.is_plain_name(name) or name.has('=') {
         fail Mistake { message: "\"{name}\" can't be a variant's name" }
@@ -63,11 +70,13 @@ fn parse_entry(text: Str, line: Int) -> Entry {
 
       :variant(parse_path(path), Variant { name, conditions: parse_conditions(words[3..]), line })
     }
-    ["adopt" | "local", ..] => fail Mistake {
+    ["adopt" | "local" | "release", ..] => fail Mistake {
       message: "expected one path after {words[0]}, in quotes if it has spaces",
     }
     ["variant", ..] => fail Mistake { message: "expected variant PATH NAME CONDITION..." }
-    else => fail Mistake { message: "expected adopt, local or variant, not \"{words[0]}\"" }
+    else => fail Mistake {
+      message: "expected adopt, local, variant or release, not \"{words[0]}\"",
+    }
   }
 }
 

@@ -29,7 +29,7 @@ test "a missing list or a bad line is reported" with scenarios {
       == refusal(2, "there's no list yet, so write one in /home/settings/adopt.list")
     write_list("adopt .vim\nadapt .zshrc\n")
     expect run_command("plan")
-      == refusal(2, "adopt.list:2: expected adopt, local or variant, not \"adapt\"")
+      == refusal(2, "adopt.list:2: expected adopt, local, variant or release, not \"adapt\"")
   })
 }
 
@@ -382,5 +382,29 @@ test "an application that saves during a change never loses what it saved" with 
       _ = run_command("apply")
       expect on_disk().any(thing => thing.ends_with("token = saved"))
     }
+  })
+}
+
+test "a release line restores ordinary files on its own machine, and keeps their copies"
+    with scenarios {
+  with_home(() => {
+    lay_out(["app/a = 1", "app/sub/b = 2"])
+    write_list("adopt app\nrelease app/sub host=desk")
+    succeed("apply --host laptop")
+    expect on_disk().has("app -> /home/settings/common/app")
+    expect run_command("apply --host desk") == printed("""
+      mkdir   ~/app
+      link    ~/app/a to common
+      mkdir   ~/app/sub
+      restore ~/app/sub/b
+      note    ~/app is split, since part of it is released
+      note    ~/app/sub is released on this machine
+      """)
+    expect on_disk() == [
+      "app/a -> /home/settings/common/app/a",
+      "app/sub/b = 2",
+      "settings/common/app/a = 1",
+      "settings/common/app/sub/b = 2",
+    ]
   })
 }

@@ -28,8 +28,10 @@ pub type Parts = List<Part> where it.size > 0
 // Why a path isn't simply linked.
 pub type Remark =
   | local
+  | released
   | not_a_file
   | split_for_local
+  | split_for_release
   | split_for_variant
   | split_for_others
   | absent
@@ -147,9 +149,12 @@ fn Planner.remark_on(self, node: Node) -> Remark? {
     return if is_among_settings and node.item is not none { :local } else { none }
   }
 
+  if node.role is :released and @rules.released.has(node.path) { return :released }
+
   layer = try node.layer()
   item = node.content() else return if @rules.listed.has(node.path) { :absent } else { none }
   if item.kind is not :folder { return :not_a_file }
   if @rules.may_hold_local(node.path) { return :split_for_local }
+  if @rules.holds_released(node.path) { return :split_for_release }
   if @rules.allows_whole(node.path, layer) { :split_for_others } else { :split_for_variant }
 }

@@ -7,12 +7,17 @@ import ./marks { Mark }
 // A part of the managed folder. Each is laid out like the home folder.
 pub type Layer = common | variant(Text)
 
-pub type Role = local | adopted(Layer) | unlisted
+pub type Role = local | released | adopted(Layer) | unlisted
 
 pub data Winner { path: HomePath, name: Text }
 
 // `listed` has each path that's adopted on this machine, whether by itself or as a variant.
-pub data Rules { listed: List<HomePath>, winners: List<Winner>, local: List<Mark> }
+pub data Rules {
+  listed: List<HomePath>,
+  winners: List<Winner>,
+  local: List<Mark>,
+  released: List<HomePath>,
+}
 
 pub data Tie { path: HomePath, first: Variant, second: Variant }
 
@@ -56,10 +61,12 @@ pub fn for_machine(listing: Listing, this: Machine) -> Rules {
     }
   }
 
+  released = listing.released.filter(release => release.conditions.match_machine(this))
   Rules {
     listed: listing.adopted + winners.map(winner => winner.path),
     winners,
     local: listing.local,
+    released: released.map(release => release.path),
   }
 }
 
@@ -70,10 +77,19 @@ pub fn Rules.may_hold_local(self, folder: HomePath) -> Bool {
   @local.any(mark => mark.touches(folder))
 }
 
+pub fn Rules.is_released(self, path: HomePath) -> Bool {
+  @released.any(released => path.is_within(released))
+}
+
+pub fn Rules.holds_released(self, folder: HomePath) -> Bool {
+  @released.any(released => released.is_below(folder))
+}
+
 pub fn Rules.role(self, path: HomePath) -> Role {
   claim (result is :local) == @is_local(path)
 
   if @is_local(path) { return :local }
+  if @is_released(path) { return :released }
   if @layer_for(path) is some(layer) { :adopted(layer) } else { :unlisted }
 }
 
@@ -92,24 +108,30 @@ pub fn Rules.allows_whole(self, folder: HomePath, layer: Layer) -> Bool {
   claim if result { not @may_hold_local(folder) }
 
   not @may_hold_local(folder)
+    and not @is_released(folder)
+    and not @holds_released(folder)
     and @listed.all(listed => not listed.is_below(folder) or @layer_for(listed) == layer)
 }
 
 pub fn Rules.clear(self, path: HomePath, layer: Layer, is_folder: Bool) -> Cleared? {
   claim if result is some(cleared) { cleared == Cleared { path, layer, is_folder } }
-  claim (result is not none)
-    == if is_folder { @allows_whole(path, layer) } else { not @is_local(path) }
 
-  // Nothing local is linked, and no linked folder can hold anything local, now or later.
-  claim if result is not none { not @is_local(path) }
+  // Nothing local or released is linked, and nor is a folder that could ever hold such a thing.
+  claim if result is not none { not @is_local(path) and not @is_released(path) }
   claim if result is not none and is_folder {
     every inside: HomePath {
-      if inside.is_within(path) { not @is_local(inside) }
+      if inside.is_within(path) { not @is_local(inside) and not @is_released(inside) }
     }
   }
 
-  is_allowed = if is_folder { @allows_whole(path, layer) } else { not @is_local(path) }
-  if is_allowed { Cleared { path, layer, is_folder } } else { none }
+  // Nothing else is refused.
+  claim if result is none {
+    @is_local(path) or @is_released(path) or (is_folder and not @allows_whole(path, layer))
+  }
+
+  if @is_local(path) or @is_released(path) { return none }
+  if is_folder and not @allows_whole(path, layer) { return none }
+  Cleared { path, layer, is_folder }
 }
 
 // The names in `folder` that are listed, or that lead to something listed.

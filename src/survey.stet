@@ -35,7 +35,7 @@ pub fn Node.layer(self) -> Layer? {
   match @role {
     :adopted(layer) => layer
     :unlisted => @link
-    :local => none
+    :local | :released => none
   }
 }
 

@@ -41,8 +41,10 @@ fn part_line(part: Part) -> Text {
 fn explanation(remark: Remark) -> Text {
   match remark {
     :local => "stays local"
+    :released => "is released on this machine"
     :not_a_file => "isn't adopted, since it's a symbolic link or a special file"
     :split_for_local => "is split, to leave room for local files"
+    :split_for_release => "is split, since part of it is released"
     :split_for_variant => "is split, since part of it is in another layer"
     :split_for_others => "is split, since part of it can't be moved"
     :absent => "is listed, but is neither here nor in the managed folder"
