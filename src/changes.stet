@@ -7,6 +7,7 @@ import file_details
 import system
 import unix { FileControl }
 import ./home_path { HomePath, draft_name, spare_name }
+import ./list_file
 import ./plan { Part, Parts, Step }
 import ./rules { Cleared, Layer }
 import ./site { Location, Mode, Site, in_home, in_layer }
@@ -21,6 +22,8 @@ pub type Refusal =
 type Editor { site: read Site }
 
 pub fn carry_out(folders: Site, step: Step) { Editor { site: folders }.carry_out(step) }
+
+pub fn save_list(folders: Site, text: Str) { folders.store.save(list_file.file_name, text) }
 
 fn Editor.carry_out(self, step: Step) {
   match step {

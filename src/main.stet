@@ -4,14 +4,12 @@ import io
 import settings
 import system
 import unix { Process }
-import ./changes { Refusal }
+import ./commands { Stopped, Unfinished }
+import ./home_path { HomePath }
 import ./list_file { BadLine }
 import ./machine { Machine }
-import ./obstacles
-import ./plan { Plan }
-import ./rules { Rules, Tie }
+import ./rules { Tie }
 import ./site { Site }
-import ./survey
 import ./wording
 
 // Moves the settings that adopt.list names into a managed folder, and links them back.
@@ -22,8 +20,17 @@ data Options {
 }
 
 type Command =
-  | plan   // show what would change, and change nothing
-  | apply  // move the settings and link them back
+  | plan                            // show what would change, and change nothing
+  | apply                           // move the settings and link them back
+  | release(paths: Paths, Release)  // make these settings ordinary files again on this machine
+
+type Paths = List<Text> where it.size > 0
+
+data Release {
+  dry_run: Bool,  // show what would change, and change nothing
+}
+
+Release is cli.Cli
 
 Options is cli.Cli {
   store as "--store FOLDER", host as "--host NAME", command as "COMMAND"
@@ -31,12 +38,6 @@ Options is cli.Cli {
 
 // The command can't begin, for a reason that the message gives.
 type CannotStart { message: Text }
-
-// The plan can't be carried out safely, so nothing has changed.
-type Stopped { reasons: List<Text> }
-
-// A step gave up. Those before it have been carried out.
-type Unfinished { message: Text }
 
 const exit_stopped: u8 = 1
 const exit_cannot_start: u8 = 2
@@ -73,41 +74,28 @@ fn open_site(options: Options) -> Site {
   }
 }
 
-fn checked_plan(folders: Site, in_force: Rules) -> Plan {
-  surveyed = survey.take_survey(folders, in_force)
-  planned = plan.make(surveyed, in_force)
-  found = obstacles.find(surveyed, planned, in_force, folders.store_path)
-  if not found.is_empty() {
-    fail Stopped { reasons: found.map(obstacle => wording.obstacle_line(obstacle, folders)) }
-  }
-
-  planned
+// Takes a path as the list has it, or as the shell expands one that begins with ~.
+fn setting_path(text: Str, folders: Site) -> HomePath {
+  homes = ["{Env.get("HOME") else ""}", folders.home_path]
+  relative = homes.filter_map(home => text.strip_prefix("{home.trim_suffix("/")}/")).first()
+  home_path.parse(relative else text)
+    else fail CannotStart { message: "\"{text}\" isn't a path below the home folder" }
 }
 
 fn run(options: Options) {
   folders = open_site(options)
+  this = this_machine(options)
   _lock = folders.store.lock(shared: options.command is :plan)
-  listing = list_file.parse(folders.store.read_text(list_file.file_name), folders.store_in_home())
-  in_force = rules.for_machine(listing, this_machine(options))
-  planned = checked_plan(folders, in_force)
-
-  for step in planned.steps {
-    if options.command is :apply {
-      changes.carry_out(folders, step) catch Refusal(refusal) {
-        fail Unfinished { message: wording.refusal_line(refusal, folders) }
-      }
-    }
-
-    print_lines(wording.step_lines(step))
+  match options.command {
+    :plan => commands.apply(folders, this, is_dry_run: true)
+    :apply => commands.apply(folders, this, is_dry_run: false)
+    :release(paths, release) => commands.release(
+      folders,
+      this,
+      paths.map(path => setting_path(path, folders)),
+      release.dry_run,
+    )
   }
-
-  print_lines(planned.remarks.map(((path, remark)) => wording.remark_line(path, remark)))
-  if planned.steps.is_empty() { Console.print("Nothing to do.") }
-}
-
-// File names can have line breaks and control characters in them, so those are escaped.
-fn print_lines(lines: [Text]) {
-  for line in lines { Console.line(system.unquoted_line(line)) }
 }
 
 fn report(exit_code: u8, message: Str) -> u8 {

@@ -298,12 +298,14 @@ test "another version of a local file is pointed out, and not removed or linked"
   })
 }
 
-// Each kind of change: a list that has been applied, and the list that's applied next.
-table Change | first: Str                 | second: Str {
-  adopt      | ""                         | "adopt app"
-  split      | "adopt app"                | "adopt app\nlocal app/sub/token"
-  fold       | "adopt app\nlocal app/sub" | "adopt app"
-  variant    | "adopt app"                | "adopt app\nvariant app/a work os=linux"
+// Each kind of change: a list that has been applied, the next list, and the command that's run
+// then.
+table Change | first: Str                 | second: Str                              | command: Str {
+  adopt      | ""                         | "adopt app"                              | "apply"
+  split      | "adopt app"                | "adopt app\nlocal app/sub/token"         | "apply"
+  fold       | "adopt app\nlocal app/sub" | "adopt app"                              | "apply"
+  variant    | "adopt app"                | "adopt app\nvariant app/a work os=linux" | "apply"
+  release    | "adopt app"                | "adopt app"                              | "release app/sub"
 }
 
 fn prepare(change: Change) {
@@ -326,10 +328,10 @@ test "whatever fails, the bytes stay the same and another run finishes the work"
   change = each(Change.all)
   with_home(() => {
     prepare(change)
-    _ = simulate(() => run_command("apply"))
+    _ = simulate(() => run_command(change.command))
     expect_the_same_bytes()
 
-    succeed("apply")
+    succeed(change.command)
     scenarios.power_loss()
     expect_the_same_bytes()
 
@@ -338,6 +340,7 @@ test "whatever fails, the bytes stay the same and another run finishes the work"
     expect outcome.exit_code == 0
     expect not outcome.stdout.lines().any(line => line.words().first() is some("move" | "link"))
     expect_finished()
+    if change is :release { expect on_disk().has("app/sub/token = 2") }
     if change is :split { expect not io.exists("/home/settings/common/app/sub/token") }
   })
 }
@@ -354,7 +357,7 @@ test "what was set aside is never swept if it's the only copy" with scenarios {
 }
 
 test "two commands at once act as if one ran after the other" with scenarios {
-  second = each("plan", "apply")
+  second = each("plan", "apply", "release app/a")
   with_home(() => {
     prepare(:split)
     scenarios.check_concurrent("apply", second)
@@ -370,7 +373,7 @@ test "an application that saves during a change never loses what it saved" with 
     (_, saved) = sim.pause_at_file_operation(
       operation,
       1m,
-      () => run_command("apply"),
+      () => run_command(change.command),
       _ => {
         expect_the_same_bytes()
         io.save("/home/app/sub/token", "saved")
@@ -379,7 +382,7 @@ test "an application that saves during a change never loses what it saved" with 
 
     if operation == 400 { expect saved is none }  // So no operation was left out.
     if saved is not none {
-      _ = run_command("apply")
+      _ = run_command(change.command)
       expect on_disk().any(thing => thing.ends_with("token = saved"))
     }
   })
@@ -406,5 +409,53 @@ test "a release line restores ordinary files on its own machine, and keeps their
       "settings/common/app/a = 1",
       "settings/common/app/sub/b = 2",
     ]
+  })
+}
+
+test "a released setting is an ordinary file, and stays one" with scenarios {
+  path = each("'my app/a'", "'~/my app/a'", "'/home/my app/a'")
+  with_home(() => {
+    lay_out(["my app/a = 1", "my app/b = 2"])
+    file_details.chmod(home_file("my app/a"), 0o600)
+    write_list("adopt 'my app'")
+    succeed("apply")
+
+    before = on_disk()
+    planned = run_command("--host desk release --dry-run {path}")
+    expect on_disk() == before and io.read_text("/home/settings/adopt.list") == "adopt 'my app'"
+    expect run_command("--host desk release {path}") == planned
+    succeed("--host desk release {path}")
+    succeed("--host desk apply")
+
+    expect on_disk()[..2] == ["my app/a = 1", "my app/b -> /home/settings/common/my app/b"]
+    expect mode_of("my app/a") == 0o600
+    expect io.read_text("/home/settings/adopt.list")
+      == "adopt 'my app'\nrelease 'my app/a' host=desk\n"
+  })
+}
+
+test "a release changes nothing else, and works despite a tie or a deleted line" with scenarios {
+  with_home(() => {
+    lay_out(["a = 1", "b = 2", "c = 3"])
+    write_list("adopt a\nadopt b")
+    succeed("apply")
+    write_list("local b\nadopt c\nvariant d one os=linux\nvariant d two os=linux")
+    expect run_command("release a")
+      == printed("restore ~/a\nnote    ~/a is released on this machine")
+    expect on_disk()[..3] == ["a = 1", "b -> /home/settings/common/b", "c = 3"]
+  })
+}
+
+test "a mistyped path releases nothing" with scenarios {
+  with_home(() => {
+    lay_out(["app/a = 1", "other = 2"])
+    write_list("adopt app")
+    succeed("apply")
+    before = on_disk()
+    path = each("app/typo", "other")
+    expect run_command("release app/a {path}") == refusal(1, "~/{path} isn't an adopted setting")
+    expect run_command("release /etc/hosts")
+      == refusal(2, "\"/etc/hosts\" isn't a path below the home folder")
+    expect on_disk() == before and io.read_text("/home/settings/adopt.list") == "adopt app"
   })
 }

@@ -48,10 +48,11 @@ pub fn Node.content(self) -> Item? { @item else @stored }
 
 pub fn Node.is_folder(self) -> Bool { @item?.kind is some(:folder) }
 
-type Surveyor { site: read Site, rules: read Rules, found: Survey = Survey {} }
+type Surveyor { site: read Site, rules: read Rules, within: [HomePath], found: Survey = Survey {} }
 
-pub fn take_survey(site: Site, rules: Rules) -> Survey {
-  var surveyor = Surveyor { site, rules }
+// Covers only the paths `within`, with what's below them and any link that they're behind.
+pub fn take_survey(site: Site, rules: Rules, within: [HomePath]) -> Survey {
+  var surveyor = Surveyor { site, rules, within }
   home = Node { path: HomePath {}, role: :unlisted, item: site.item(in_home(HomePath {})) }
   top = surveyor.children(home, site.layers())
   surveyor.find_drafts(Location { area: :store, at: "" })
@@ -71,8 +72,12 @@ fn Surveyor.children(edit self, parent: Node, layers: [Layer]) -> List<Node> {
 
   var children = List<Node>()
   for name in names.keys().sorted() {
-    if home_path.is_reserved(name) { continue }
-    var node = @look(parent, parent.path.child(name), layers)
+    path = parent.path.child(name)
+    is_wanted =
+      parent.link is not none or @within.any(top => path.is_within(top) or top.is_within(path))
+    if home_path.is_reserved(name) or not is_wanted { continue }
+
+    var node = @look(parent, path, layers)
     if node.role is :local and parent.role is not :local { @find_strays(node, layers) }
 
     deeper = layers.filter(layer => @site.is_folder(in_layer(layer, node.path)))

@@ -8,7 +8,7 @@ fn flattened(nodes: [Node]) -> List<Node> {
 }
 
 fn nodes_of(list: Str, things: [Str]) -> List<Node> {
-  flattened(take_survey(site_with(things), rules_of(list)).top)
+  flattened(take_survey(site_with(things), rules_of(list), [HomePath {}]).top)
 }
 
 test "caches, unlisted folders and settled links aren't entered" {
