@@ -34,8 +34,8 @@ pub fn site_with(things: [Str]) -> Site {
   lay_out(["settings/"])
   lay_out(things)
   Site {
-    home: io.Folder.open_to_read("/home"),
-    store: io.Folder.open_to_read("/home/settings"),
+    home: io.Folder.open_to_edit("/home"),
+    store: io.Folder.open_to_edit("/home/settings"),
     home_path: "/home",
     store_path: "/home/settings",
   }

@@ -12,19 +12,26 @@ pub type Obstacle =
   | mark_behind_link(HomePath)   // A local mark would miss the real path of what it names.
   | special_in_store(Location)   // It would have to be copied home.
   | link_would_change(HomePath)  // A symbolic link would lead elsewhere once it's in the home.
+  | link_would_break(HomePath)   // A symbolic link leads to the managed copy of something local.
   | only_copy(Location)          // An interrupted run set it aside, and it has changed since.
 
 pub fn find(survey: Survey, plan: Plan, rules: Rules, store_path: Str) -> List<Obstacle> {
   var found = survey.only_copies.map(location => Obstacle.only_copy(location))
   find_below(survey.top, rules, edit found)
 
+  var coming_home = Set<HomePath>()
   for step in plan.steps {
     (:create(parts) | :replace(parts)) = step else continue
     for part in parts {
       :symlink(path, target) = part else continue
+      coming_home.add(path)
       depth = path.names.size - parts[0].path().names.size
       if not can_come_home(target, depth, store_path) { found.push(:link_would_change(path)) }
     }
+  }
+
+  for path in survey.links_to_strays {
+    if not coming_home.has(path) { found.push(:link_would_break(path)) }
   }
 
   found

@@ -67,6 +67,8 @@ pub fn obstacle_line(obstacle: Obstacle, folders: Site) -> Text {
       "{path.shown()} is a symbolic link, so mark what's local in it by its real path"
     :special_in_store(location) =>
       "{folders.shown(location)} is a special file that can't be moved home, so remove it first"
+    :link_would_break(path) =>
+      "{path.shown()} is a symbolic link to the managed copy of something local, so change it first"
     :link_would_change(path) =>
       "{path.shown()} is a symbolic link that would lead elsewhere from outside the managed folder"
   }
