@@ -98,6 +98,10 @@ fn parse_conditions(words: [Text]) -> Conditions {
   for word in words {
     (key, rest) = word.cut('=')
     value = (rest else "").lower_ascii()
+    if key == "host" and value.has('.') {
+      fail Mistake { message: "give a host's name only as far as its first dot" }
+    }
+
     match key {
       "host" if conditions.host is none and value != "" => conditions.host = value
       "arch" if conditions.arch is none and value != "" => conditions.arch = value

@@ -30,6 +30,7 @@ test "a mistake is reported with its line" {
     "variant a b hots=c",
     "variant a b os=darwin",
     "variant a b host=",
+    "variant a b host=desk.example",
     "variant a b host=c host=d",
   )
   expect parse("adopt .vim\r\n{line}\n") fails BadLine { line: 2, .. }

@@ -45,12 +45,16 @@ const exit_unfinished: u8 = 3
 
 fn this_machine(options: Options) -> Machine {
   host = options.host else match Process.host_name() {
-    :ok(name) => name.cut('.').0
+    :ok(name) => name
     :failed(_) => fail CannotStart { message: "the host name is unknown, so give it with --host" }
   }
 
   :ok(arch) = Process.uname(:machine) else fail CannotStart { message: "the processor is unknown" }
-  Machine { host: host.lower_ascii(), os: Process.system().name, arch: arch.lower_ascii() }
+  Machine {
+    host: host.cut('.').0.lower_ascii(),
+    os: Process.system().name,
+    arch: arch.lower_ascii(),
+  }
 }
 
 fn open_site(options: Options) -> Site {

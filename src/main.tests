@@ -36,7 +36,7 @@ test "a missing list or a bad line is reported" with scenarios {
 test "a tie stops the plan" with scenarios {
   with_home(() => {
     write_list("variant .gitconfig work host=desk\nvariant .gitconfig linux os=linux\n")
-    expect run_command("plan --host DESK") == refusal(
+    expect run_command("plan --host {each("desk", "DESK.example")}") == refusal(
       1,
       "~/.gitconfig: the variants work (line 1) and linux (line 2) tie on this machine",
     )
