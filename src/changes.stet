@@ -4,6 +4,7 @@
 // swap. So every path reads the same bytes at every moment, wherever a crash comes. What a swap
 // displaces is left in a spare folder, and is removed only if its bytes are kept elsewhere.
 import file_details
+import io
 import system
 import unix { FileControl }
 import ./home_path { HomePath, draft_name, spare_name }
@@ -75,13 +76,14 @@ fn Editor.create(self, parts: Parts) {
 }
 
 fn Editor.replace(self, parts: Parts) {
+  // Nothing takes a path's place unless it was found to read the same.
+  claim before io.Folder.swap(_, _, _, _) { last Editor.can_replace returned true }
+
   path = parts[0].path()
   (parent, name) = path.split_last()
   drafts = @build(parts)
   @check_closed(in_home(path))
-  if not @site.reads_alike(in_home(path), drafts.child(name), path) {
-    fail Refusal.changed(in_home(path))
-  }
+  if not @can_replace(path, drafts.child(name)) { fail Refusal.changed(in_home(path)) }
 
   // A draft is thrown away unseen, so it changes its name before it can hold anything of hers.
   spares = in_home(parent).child(spare_name)
@@ -89,6 +91,10 @@ fn Editor.replace(self, parts: Parts) {
   is_swapped = @site.home.swap(spares.child(name).at, path.relative())
   @discard_spares(parent)
   if not is_swapped { fail Refusal.cannot_swap(in_home(path)) }
+}
+
+fn Editor.can_replace(self, path: HomePath, draft: Location) -> Bool {
+  @site.reads_alike(in_home(path), draft, path)
 }
 
 // Makes the parts in a draft folder beside the first of them, and returns that folder.
@@ -123,11 +129,20 @@ fn Editor.discard_spares(self, folder: HomePath) {
 
 // Removes a copy of what `path` reads.
 fn Editor.discard(self, spare: Location, path: HomePath) {
+  // Nothing is removed unless its bytes were found somewhere else.
+  claim before io.Folder.remove_tree(_, removed, _) {
+    removed == spare.at and last Editor.can_discard(spare: spare) returned true
+  }
+
   @make_durable(in_home(path))
   @check_closed(spare)
-  if not @site.is_spare(spare, in_home(path), path) { fail Refusal.not_spare(spare) }
+  if not @can_discard(spare, path) { fail Refusal.not_spare(spare) }
   @unlock_folders(spare)
   @site.top(spare.area).remove_tree(spare.at)
+}
+
+fn Editor.can_discard(self, spare: Location, path: HomePath) -> Bool {
+  @site.is_spare(spare, in_home(path), path)
 }
 
 fn Editor.new_draft_folder(self, parent: Location) -> Location {

@@ -20,7 +20,7 @@ pub data Unfinished { message: Text }
 
 pub fn apply(folders: Site, this: Machine, is_dry_run: Bool) {
   claim if is_dry_run { changes.carry_out never called }
-  claim before changes.carry_out(_, _) { checked_plan returned _ }
+  claim before changes.carry_out(_, _) { rules.for_machine returned _ and checked_plan returned _ }
   claim never uses files except [files.read, changes.carry_out]
 
   listing = list_file.parse(read_list(folders), folders.store_in_home())

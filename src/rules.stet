@@ -95,6 +95,15 @@ pub fn Rules.role(self, path: HomePath) -> Role {
 
 // A variant of a file or a subfolder overrides a variant of the folder that it's in.
 fn Rules.layer_for(self, path: HomePath) -> Layer? {
+  claim (result is some(:variant(_))) == any winner in @winners { path.is_within(winner.path) }
+  claim if result is some(:variant(name)) {
+    any winner in @winners {
+      winner.name == name and path.is_within(winner.path) and every other in @winners {
+        if path.is_within(other.path) { other.path.names.size <= winner.path.names.size }
+      }
+    }
+  }
+
   above = @winners.filter(winner => path.is_within(winner.path))
   if above.max_by(winner => winner.path.names.size) is some(nearest) {
     return :variant(nearest.name)
