@@ -459,3 +459,37 @@ test "a mistyped path releases nothing" with scenarios {
     expect on_disk() == before and io.read_text("/home/settings/adopt.list") == "adopt app"
   })
 }
+
+test "a read-only folder inside a setting is adopted, and leaves nothing behind" with scenarios {
+  with_home(() => {
+    lay_out(["app/frozen/a = 1"])
+    file_details.chmod(home_file("app/frozen"), 0o555)
+    write_list("adopt app")
+    succeed("apply")
+    expect on_disk() == ["app -> /home/settings/common/app", "settings/common/app/frozen/a = 1"]
+  })
+}
+
+test "a disk that's mounted in a folder stays where it is" with scenarios {
+  with_home(() => {
+    lay_out(["app/a = 1", "app/disk/"])
+    main_host().edit_disk(disk => disk.mount("/home/app/disk"))
+    lay_out(["app/disk/b = 2"])
+    write_list("adopt app")
+    succeed("apply")
+    expect on_disk()[..2]
+      == ["app/a -> /home/settings/common/app/a", "app/disk/b -> /home/settings/common/app/disk/b"]
+  })
+}
+
+test "a pipe behind a link stops the folder from being split" with scenarios {
+  with_home(() => {
+    lay_out(["app -> /home/settings/common/app", "settings/common/app/"])
+    file_details.make_pipe(home_file("app/pipe"), 0o600)
+    write_list("adopt app\nlocal app/pipe")
+    expect run_command("apply") == refusal(
+      1,
+      "/home/settings/common/app/pipe is a special file that can't be moved home, so remove it first",
+    )
+  })
+}
