@@ -12,3 +12,25 @@
 4. Releasing a setting gives me an ordinary file with the same bytes, and it stays that way.
 5. No file of mine is overwritten or deleted unless the same bytes are kept somewhere else.
 6. Looking at the plan changes nothing, and nor does a plan that stops.
+
+## Other rules
+- A variant of a file or subfolder overrides a variant of the folder that it's in, whatever their conditions.
+- Several lines may name one variant, and they don't tie with each other. A path that has only variants is left alone on a machine that matches none.
+- A variant with no copy yet starts as a copy of what the machine reads. Files that only this machine has are added to the layer.
+- A tie anywhere in the list stops `plan` and `apply`. It doesn't stop `release`, which uses no variants.
+- Host names are compared without case, as far as their first dot. Paths are compared exactly as they're spelled, even on a disk that ignores case.
+- A path given to `release` is absolute or is taken from the home folder, and not from the current one.
+- Deleting a line leaves its links as they are. `release` still restores them.
+- Listing a path that's local, or inside something local, is a mistake in the list. The managed folder itself is always local.
+- A `local` pattern that would match less than it seems to is refused: a bare `*.pem`, one with `[`, `{` or `\`, or `**` anywhere but just before the last name.
+- A local file's managed copy is removed only if the home has the same bytes. Any other version gets a note. Run `apply` on each machine before that removal is synced to it, or it loses the file.
+- Symbolic links, sockets, pipes and mount points aren't adopted, and a folder that holds one is split. One that appears later in a linked folder doesn't split it.
+- The plan stops if the list goes through a symbolic link that isn't ours, if a step would break or redirect one that's in the managed folder, or if a socket or a pipe would have to be moved home.
+- A link of ours whose managed copy is gone is removed.
+- Links are absolute, so release the settings before moving the managed folder. If `~/settings` is a link that leads out of the home, name its target with `--store`.
+- A copy keeps a file's permissions and modification time, but not its extended attributes or its other hard links. The folders that are made are always writable by their owner.
+- Where a file or folder meets an existing managed copy, the owner keeps the permissions of either, and other users only those of both.
+- On Linux, a file that's open for writing isn't moved. The run ends there with 3.
+- Nothing is replaced on a disk that can't swap two names in one step, such as NFS, since the path would be missing for a moment.
+- `.adopt-draft` and `.adopt-spare` are reserved names, which the next run sweeps up after an interruption. If a file was saved just as it was replaced, that version stays in `.adopt-spare`, and runs stop until she has dealt with it.
+- A run waits for another that's using the same managed folder.
