@@ -4,6 +4,7 @@
 - **What makes a variant more specific?** The one with more conditions is taken to be. So `host=desk` and `os=linux` tie on a Linux machine named desk, and the plan stops, where some people would expect the host to win.
 - **What if the winning copy differs from what the machine has?** "The variant wins" and "the same bytes afterward" then disagree. The bytes are put first: the plan stops and names both copies, and she deletes the one that she doesn't want.
 - **Does releasing a setting remove its managed copy?** It doesn't, since her other machines may still be linked to it.
+- **Should the whole home be searched for dead links?** It isn't, since every run would then take as long as the home is large. They're found in adopted, local and released folders, in folders that a layer has, and on the way to a path that one of those lines names. So one is missed if both its line and its folder in the layer have been deleted. A `release` line for its path makes `apply` find it.
 
 ## Rules that must always hold
 1. Every path that I adopt reads the same bytes afterward as before, even if the command is killed or the power fails halfway.
@@ -27,6 +28,7 @@
 - Symbolic links, sockets, pipes and mount points aren't adopted, and a folder that holds one is split. One that appears later in a linked folder doesn't split it.
 - The plan stops if the list goes through a symbolic link that isn't ours, if a step would break or redirect one that's in the managed folder, or if a socket or a pipe would have to be moved home.
 - A link of ours whose managed copy is gone is removed.
+- Local and released folders are searched for such links on each run. Any part of them that can't be read is passed over.
 - Links are absolute, so release the settings before moving the managed folder. If `~/settings` is a link that leads out of the home, name its target with `--store`.
 - A copy keeps a file's permissions and modification time, but not its extended attributes or its other hard links. The folders that are made are always writable by their owner.
 - Where a file or folder meets an existing managed copy, the owner keeps the permissions of either, and other users only those of both.

@@ -235,6 +235,45 @@ test "a link whose managed copy is gone is removed" with scenarios {
   })
 }
 
+test "a dead link is removed even if its whole folder has left the managed one" with scenarios {
+  list = each(
+    "adopt app\nlocal app/sub",
+    "adopt app\nrelease app/sub",
+    "local app",
+    "local app/sub/deep/t",
+    "release app/sub/deep/t",
+  )
+  with_home(() => {
+    lay_out([
+      "app/sub/deep/other -> nowhere",
+      "app/sub/deep/t -> /home/settings/common/app/sub/deep/t",
+    ])
+    write_list(list)
+    expect run_command("apply").stdout.starts_with("unlink  ~/app/sub/deep/t,")
+    expect on_disk() == ["app/sub/deep/other -> nowhere"]
+  })
+}
+
+test "a link is dead if a file has taken the place of its managed folder" with scenarios {
+  with_home(() => {
+    lay_out(["app/t -> /home/settings/common/app/t", "settings/common/app = 1"])
+    write_list("local app")
+    succeed("apply")
+    expect on_disk() == ["app/", "settings/common/app = 1"]
+  })
+}
+
+test "a cache that can't be read doesn't stop the search for dead links" with scenarios {
+  closed = each("app/cache", "app/sub/cache")
+  with_home(() => {
+    lay_out(["{closed}/blob = 1", "app/sub/t -> /home/settings/common/app/sub/t"])
+    file_details.chmod(home_file(closed), 0)
+    write_list("adopt app\nlocal app/cache\nlocal app/sub")
+    succeed("apply")
+    expect io.stat_no_follow(home_file("app/sub/t")) is none
+  })
+}
+
 test "what was private stays private, and what could run still can" with scenarios {
   with_home(() => {
     lay_out([

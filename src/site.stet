@@ -1,9 +1,10 @@
 // Reads the home folder and the managed folder. Nothing here changes them, and the only links that
 // are followed are this program's own.
 import file_details
+import file_trees
 import io
 import system
-import ./home_path { HomePath }
+import ./home_path { HomePath, spare_name }
 import ./rules { Layer }
 
 // The paths are absolute, and have no links in them. Every link of ours begins with `store_path`.
@@ -86,6 +87,10 @@ pub fn Site.link_target(self, layer: Layer, path: HomePath) -> Text {
 // If `item` is a link of ours for `path`, returns the layer that it leads to.
 pub fn Site.linked_layer(self, item: Item?, path: HomePath) -> Layer? {
   :link(target) = try item?.kind else return none
+  @layer_of_target(target, path)
+}
+
+fn Site.layer_of_target(self, target: Str, path: HomePath) -> Layer? {
   top = try (try target.strip_prefix("{@store_path}/")).strip_suffix("/{path.relative()}")
   if top == "common" { return :common }
   name = try top.strip_prefix("variants/")
@@ -110,6 +115,33 @@ pub fn Site.locate(self, path: HomePath) -> Location {
   }
 
   location
+}
+
+// Whether there's a link of ours, or an interrupted run's spares, below a folder of the home. That
+// may be a large cache, so only names and links are read. What can't be read is passed over, since
+// a cache that's closed or busy mustn't stop a run.
+pub fn Site.has_traces_below(self, folder: HomePath) -> Bool {
+  store = @store_in_home()
+  if folder == store { return false }
+
+  var is_found = false
+  file_trees.walk_in(@home.subfolder(folder.relative()), entry => {
+    :found(kind) = entry.event else return :enter
+    if entry.name == spare_name.bytes { is_found = true }
+    if kind is :folder | :link {
+      below = system.decode_file_name(entry.relative_path).split('/').map(name => Text(name))
+      path = HomePath { names: folder.names + below }
+      if path == store { return :skip }
+      if kind is :link {
+        target = file_trees.link_target_of(entry) catch _ { return :skip }
+        if @layer_of_target(system.decode_file_name(target), path) is not none { is_found = true }
+      }
+    }
+
+    if is_found { :stop } else { :enter }
+  }) catch _ {}
+
+  is_found
 }
 
 // The symbolic links at or below `path` in a layer, each with the absolute path that it spells.

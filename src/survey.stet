@@ -170,7 +170,13 @@ fn Surveyor.needs_children(self, parent: Node, node: Node, layers: [Layer]) -> B
   }
 
   // Links of ours can be anywhere that a layer has a folder.
-  not layers.is_empty()
-    or not @rules.listed_names(node.path).is_empty()
-    or (node.role is :unlisted and node.is_folder() and @rules.marks_below(node.path))
+  if not layers.is_empty() or not @rules.listed_names(node.path).is_empty() { return true }
+  if not node.is_folder() { return false }
+  if node.role is :unlisted {
+    return @rules.marks_below(node.path) or @rules.holds_released(node.path)
+  }
+
+  // This folder is local or released. Another machine may have removed it from the managed folder
+  // while this one still had links in it.
+  node.link is none and @site.has_traces_below(node.path)
 }

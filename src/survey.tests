@@ -23,6 +23,16 @@ test "caches, unlisted folders and settled links aren't entered" {
     == ["app", "app/cache", "app/themes", "app/themes/dark", "photos", "settings", "vim"]
 }
 
+test "a local folder is entered only on the way to a link of ours, and never the managed one" {
+  nodes = nodes_of("local app\nlocal settings", [
+    "app/cache/link -> /home/settings/common/elsewhere",
+    "app/sub/t -> /home/settings/common/app/sub/t",
+    "settings/.adopt-draft/",
+  ])
+  expect nodes.map(node => node.path.relative())
+    == ["app", "app/cache", "app/sub", "app/sub/t", "settings"]
+}
+
 test "a path is compared with the layer that it belongs in" {
   nodes = nodes_of("adopt same\nadopt other\nadopt kind\nvariant moved work host=desk", [
     "same = 1",
