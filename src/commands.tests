@@ -1,8 +1,9 @@
-// Plays random histories on a small home, and checks each command against the spec's own words.
+// Plays random histories on two small homes that share a managed folder, and checks each command
+// against the spec's own words.
 import file_details
 import io
 import system { FakeDisk, FakeStdout }
-import ./helpers { at, home_file, on_disk, site_with }
+import ./helpers { at, home_file, lay_out, on_disk, site_with }
 import ./list_file { BadLine }
 import ./rules { Tie }
 
@@ -29,11 +30,18 @@ type Line = adopt(Place) | local(Place) | variant(Place, Flavor)
 type Event =
   | toggle(Line)
   | write(Place, Bool)
+  | save_anew(Place, Bool)  // as an application does that renames a new file over the old one
   | delete(Place)
+  | delete_managed(Place)
   | release(Place)
+  | delete_release_lines
   | make_link
   | rename_machine
   | new_machine
+  | switch_machine(Sync)
+
+// How the managed folder gets to the other machine. Git leaves out empty folders.
+type Sync = exact | git
 
 type World {
   lines: List<Line> = [:adopt(:app)],
@@ -42,6 +50,8 @@ type World {
 }
 
 const link_path = "app/sub/link"
+const tops: List<Text> = ["app", "alone"]
+const layers: List<Text> = ["common", "variants/linux", "variants/desk", "variants/both"]
 
 fn is_in(path: Str, top: Place) -> Bool { path == top.path or path.starts_with("{top.path}/") }
 
@@ -96,6 +106,13 @@ fn real_path(path: Str) -> Text? {
 
 fn is_link(path: Str) -> Bool { io.stat_no_follow(home_file(path))?.kind is some(:link) }
 
+// Each file as `path = contents`, where the path is the one in the home that it stands for.
+fn versions(things: [Text]) -> List<Text> {
+  things.filter(thing => thing.contains(" = ")).map(file => {
+    Text(layers.filter_map(layer => file.strip_prefix("settings/{layer}/")).first() else file)
+  })
+}
+
 type Outcome = done | bad_list | tied | stopped
 
 // Runs a command, and checks the rules that hold for all of them.
@@ -103,6 +120,7 @@ fn World.run(self, command: fn() fails BadLine | Tie | Stopped | Unfinished | io
   paths = Place.all.map(place => Text(place.path)) + [Text(link_path)]
   read_before = paths.map(path => contents(path))
   disk_before = on_disk()
+  changes_before = Fs.changes_tried
   var outcome = Outcome.done
   command() catch e {
     outcome = match e {
@@ -114,13 +132,20 @@ fn World.run(self, command: fn() fails BadLine | Tie | Stopped | Unfinished | io
     }
   }
 
-  if outcome is not :done { expect on_disk() == disk_before }
+  disk_after = on_disk()
+  if outcome is not :done {
+    expect disk_after == disk_before and Fs.changes_tried == changes_before
+  }
+
+  // No version of a file is lost, including those that only the other machine reads.
+  kept = versions(disk_after)
+  expect versions(disk_before).filter(version => not kept.has(version)) == []
 
   for index, path in paths {
     if read_before[index] is not none { expect contents(path) == read_before[index] }
   }
 
-  for thing in on_disk().filter(thing => not disk_before.has(thing)) {
+  for thing in disk_after.filter(thing => not disk_before.has(thing)) {
     stored = thing.cut_text(" = ").0.strip_prefix("settings/") else continue
     expect not @is_local(stored.trim_prefix("variants/").cut('/').1 else "")
   }
@@ -147,11 +172,33 @@ fn World.check_apply(self, folders: Site) {
     :stopped => expect has_conflict or has_link
     :done => {
       expect not has_tie and not has_conflict
-      for place in Place.all { @check_place(place, has_link) }
+      for place in Place.all {
+        @check_place(place, has_link)
+        @check_tidied(place)
+      }
 
       settled = on_disk()
       apply(folders, @machine(), is_dry_run: false)
       expect on_disk() == settled
+    }
+  }
+}
+
+fn World.check_tidied(self, place: Place) {
+  path = place.path
+
+  // A dead link is missed only if neither the list nor the managed folder leads to it.
+  is_listed = @layer(path) is not none or @is_local(path) or @is_released(path)
+  is_findable = is_listed
+    or path.cut_last('/') is (_, none)
+    or layers.any(layer => real_path("settings/{layer}/{path.cut_last('/').0}") is not none)
+  if is_findable and is_link(path) { expect real_path(path) is not none }
+
+  // A local file that's listed by itself has no managed copy, unless that's another version.
+  if @lines.has(:local(place))
+      and not @lines.any(line => line is :local(top) and top != place and is_in(path, top)) {
+    if contents(path) is some(mine) {
+      expect not layers.any(layer => contents("settings/{layer}/{path}") == mine)
     }
   }
 }
@@ -175,6 +222,40 @@ fn World.check_place(self, place: Place, has_link: Bool) {
   }
 }
 
+fn is_behind_dead_link(place: Place) -> Bool {
+  Place.all.any(above => {
+    above != place
+      and is_in(place.path, above)
+      and is_link(above.path)
+      and real_path(above.path) is none
+  })
+}
+
+fn World.other_host(self) -> Text {
+  if @host == "desk" { "laptop" } else { "desk" }
+}
+
+// The home of the machine that she isn't at waits in /away, and the managed folder stays in place.
+fn swap_homes() {
+  io.make_folders("/away")
+  for top in tops {
+    here = home_file(top)
+    away: Path = "/away/{top}"
+    match (io.stat_no_follow(here), io.stat_no_follow(away)) {
+      (some(_), some(_)) => expect io.swap(here, away)
+      (some(_), none) => io.rename(here, away)
+      (none, some(_)) => io.rename(away, here)
+      (none, none) => {}
+    }
+  }
+}
+
+fn remove_empty_folders(path: Str) {
+  if io.stat_no_follow(home_file(path))?.kind is not some(:folder) { return }
+  for name in io.list_names(home_file(path)) { remove_empty_folders("{path}/{name}") }
+  _ = io.remove_folder_if_empty(home_file(path))
+}
+
 fn World.play(edit self, event: Event, folders: Site) {
   match event {
     :toggle(line) => {
@@ -183,12 +264,27 @@ fn World.play(edit self, event: Event, folders: Site) {
     :write(place, text) => if not place.is_folder and real_path(place.path) is some(real) {
       io.save(system.any_path(real), "{text}")
     }
+    :save_anew(place, text) => if not place.is_folder and not is_behind_dead_link(place) {
+      io.remove(home_file(place.path))
+      lay_out(["{place.path} = {text}"])
+    }
     :delete(place) => io.remove_tree(home_file(place.path))
+    :delete_managed(place) => for layer in layers {
+      io.remove_tree(home_file("settings/{layer}/{place.path}"))
+    }
+    :delete_release_lines => @released.clear()
     :make_link => if real_path("app/sub") is not none and not is_link(link_path) {
       file_details.make_symlink(system.any_path("../a"), home_file(link_path))
     }
-    :rename_machine => @host = if @host == "desk" { "laptop" } else { "desk" }
-    :new_machine => for top in ["app", "alone"] { io.remove_tree(home_file(top)) }
+    :rename_machine => @host = @other_host()
+    :new_machine => for top in tops { io.remove_tree(home_file(top)) }
+    :switch_machine(sync) => {
+      @host = @other_host()
+      swap_homes()
+      if sync is :git {
+        for layer in layers { remove_empty_folders("settings/{layer}") }
+      }
+    }
     :release(place) => {
       if @run(() => release(folders, @machine(), [at(place.path)], is_dry_run: false)) is :done {
         @released.push((place, @host))
@@ -209,6 +305,30 @@ fn play_all(events: [Event]) {
 }
 
 test "any history keeps the rules" (events: List<Event>) { play_all(events) }
+
+// Both machines have a link for each file, which is where a change on one can strand the other.
+const split_on_both: List<Event> = [:toggle(:local(:c)), :switch_machine(:exact)]
+
+test "any history keeps the rules once two machines share a split folder" (events: List<Event>) {
+  play_all(split_on_both + events)
+}
+
+test "a machine catches up with any one change that was made on the other" {
+  place = each(Place.all)
+  change = each(
+    Event.toggle(:adopt(place)),
+    Event.toggle(:local(place)),
+    Event.toggle(:variant(place, :linux)),
+    Event.toggle(:variant(place, :desk)),
+    Event.write(place, true),
+    Event.save_anew(place, true),
+    Event.delete(place),
+    Event.delete_managed(place),
+    Event.release(place),
+  )
+  start = each(split_on_both, [Event.make_link, :switch_machine(:exact), :switch_machine(:exact)])
+  play_all(start + [change, :switch_machine(each(Sync.all))])
+}
 
 test "a local file isn't taken from under a link that's in the managed folder" {
   play_all([
