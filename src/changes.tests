@@ -1,0 +1,124 @@
+// Carries out steps on a disk that has changed since they were planned.
+import system { FakeDisk }
+import ./helpers { at, home_file, lay_out, on_disk, rules_of, site_with }
+import ./survey
+
+with Fs, Disk, FileInfo, FileControl = FakeDisk.new()
+
+fn steps_for(list: Str, folders: Site) -> List<Step> {
+  rules = rules_of(list)
+  plan.make(survey.take_survey(folders, rules, [HomePath {}]), rules).steps
+}
+
+// Carries out all that the list asks for but the last step, and returns that one.
+fn last_step(list: Str, folders: Site) -> Step {
+  var steps = steps_for(list, folders)
+  last = steps.pop() else panic("there's something to do")
+  for step in steps { carry_out(folders, step) }
+  last
+}
+
+fn without_drafts() -> List<Text> { on_disk().filter(thing => not thing.contains(draft_name)) }
+
+fn expect_refusal(folders: Site, step: Step, refusal: Refusal) {
+  before = on_disk()
+  var found: Refusal? = none
+  carry_out(folders, step) catch Refusal(reason) { found = reason }
+  expect found == refusal
+  expect without_drafts() == before
+}
+
+test "a folder isn't replaced by a copy that has fallen behind it" {
+  folders = site_with(["app/a = 1", "app/sub/b = 2"])
+  replace = last_step("adopt app", folders)
+  lay_out([
+    each(
+      "app/a = 9",
+      "app/sub/b = 22",
+      "app/sub/new = 3",
+      "app/empty/",
+      "app/link -> a",
+      "settings/common/app/a = 9",
+    ),
+  ])
+  expect_refusal(folders, replace, :changed(in_home(at("app"))))
+}
+
+test "a link isn't split into parts that have fallen behind it" {
+  folders = site_with([
+    "app -> /home/settings/common/app",
+    "settings/common/app/a = 1",
+    "settings/common/app/link -> a",
+  ])
+  split = last_step("adopt app\nlocal app/cache", folders)
+  match each(0..3) {
+    0 => lay_out(["app/new = 2"])
+    1 => file_details.make_pipe(home_file("app/pipe"), 0o600)
+    else => {
+      io.remove(home_file("app/link"))
+      lay_out(["app/link -> b"])
+    }
+  }
+
+  expect carry_out(folders, split) fails :changed(_)
+  expect folders.locate(at("app")) == in_layer(:common, at("app"))
+}
+
+test "a folder isn't stored without a link that has appeared in it" {
+  folders = site_with(["app/a = 1"])
+  store = steps_for("adopt app", folders)[0]
+  lay_out(["app/link -> a"])
+  expect carry_out(folders, store) fails :changed(_)
+  expect not io.exists("/home/settings/common/app")
+}
+
+test "a managed copy that arrives from another machine isn't overwritten" {
+  folders = site_with(["a = mine"])
+  store = steps_for("adopt a", folders)[0]
+  lay_out(["settings/common/a = theirs"])
+  expect carry_out(folders, store) fails io.Error { reason: :exists, .. }
+  expect without_drafts() == ["a = mine", "settings/common/a = theirs"]
+}
+
+test "a file that appears where a link was to be made isn't overwritten" {
+  folders = site_with(["settings/common/a = theirs"])
+  create = last_step("adopt a", folders)
+  lay_out(["a = mine"])
+  expect carry_out(folders, create) fails io.Error { reason: :exists, .. }
+  expect without_drafts() == ["a = mine", "settings/common/a = theirs"]
+}
+
+test "a link isn't removed once its managed copy is back, or a file has taken its place" {
+  folders = site_with(["a -> /home/settings/common/a"])
+  unlink = last_step("adopt a", folders)
+  if each(true, false) {
+    lay_out(["settings/common/a = 1"])
+  } else {
+    io.remove(home_file("a"))
+    lay_out(["a = 1"])
+  }
+
+  expect_refusal(folders, unlink, :changed(in_home(at("a"))))
+}
+
+test "a local file's managed copy isn't removed once the home has no copy of its own" {
+  folders = site_with(["a = 1", "settings/common/a = 1"])
+  evict = last_step("local a", folders)
+  io.remove(home_file("a"))
+  lay_out(each(List<Str>(), ["a = 2"], ["a/"], ["a -> /home/settings/common/a"]))
+  expect_refusal(folders, evict, :not_spare(in_layer(:common, at("a"))))
+}
+
+test "nothing is copied, replaced or removed while a file in it is open for writing" {
+  (list, things, open) = each(
+    ("adopt app", List<Str>(), "app/sub/a"),
+    ("adopt app", ["settings/common/app/sub/a = 1"], "app/sub/a"),
+    ("local app", ["settings/common/app/sub/a = 1"], "settings/common/app/sub/a"),
+  )
+  folders = site_with(things + ["app/sub/a = 1", "settings/common/other = 2"])
+  step = steps_for(list, folders)[0]
+  before = on_disk()
+  _file = io.open_to_write(home_file(open))
+  expect carry_out(folders, step) fails :in_use(_)
+  expect without_drafts() == before
+}
