@@ -34,5 +34,5 @@
 - Where a file or folder meets an existing managed copy, the owner keeps the permissions of either, and other users only those of both.
 - On Linux, a file that's open for writing isn't moved. The run ends there with 3.
 - Nothing is replaced on a disk that can't swap two names in one step, such as NFS, since the path would be missing for a moment.
-- `.adopt-draft` and `.adopt-spare` are reserved names, which the next run sweeps up after an interruption. If a file was saved just as it was replaced, that version stays in `.adopt-spare`, and runs stop until she has dealt with it.
+- `.adopt-draft` and `.adopt-spare` are reserved names, which the next run sweeps up after an interruption. If a file was saved just as its path was replaced or unlinked, that version stays in `.adopt-spare`, and runs stop until she has dealt with it.
 - A run waits for another that's using the same managed folder.

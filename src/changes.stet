@@ -35,10 +35,7 @@ fn Editor.carry_out(self, step: Step) {
     :create(parts) => @create(parts)
     :replace(parts) => @replace(parts)
     :evict(path, layer) => @discard(in_layer(layer, path), path)
-    :unlink(path) => {
-      if @site.item(@site.locate(path)) is not none { fail Refusal.changed(in_home(path)) }
-      @site.home.remove(path.relative())
-    }
+    :unlink(path) => @unlink(path)
   }
 }
 
@@ -95,6 +92,18 @@ fn Editor.replace(self, parts: Parts) {
 
 fn Editor.can_replace(self, path: HomePath, draft: Location) -> Bool {
   @site.reads_alike(in_home(path), draft, path)
+}
+
+// A file could be saved over the link at any moment, so it's set aside and looked at again before
+// it's removed.
+fn Editor.unlink(self, path: HomePath) {
+  if not @site.is_dead_link(path) { fail Refusal.changed(in_home(path)) }
+
+  (parent, name) = path.split_last()
+  spares = in_home(parent).child(spare_name)
+  @site.home.make_folders(spares.at, mode: 0o700)
+  @site.home.rename_new(path.relative(), spares.child(name).at)
+  @discard_spares(parent)
 }
 
 // Makes the parts in a draft folder beside the first of them, and returns that folder.

@@ -427,6 +427,48 @@ test "an application that saves during a change never loses what it saved" with 
   })
 }
 
+fn prepare_dead_link() {
+  lay_out(["app/sub/token -> /home/settings/common/app/sub/token"])
+  write_list("local app")
+}
+
+test "a file that's saved over a dead link as it's being removed isn't lost" with scenarios {
+  operation = each(1..=150)
+  with_home(() => {
+    prepare_dead_link()
+    (_, saved) = sim.pause_at_file_operation(
+      operation,
+      1m,
+      () => run_command("apply"),
+      _ => {
+        lay_out(["app/sub/new = saved"])
+        io.rename("/home/app/sub/new", "/home/app/sub/token")
+      },
+    )
+
+    if operation == 150 { expect saved is none }  // So no operation was left out.
+    if saved is not none {
+      // If it was saved just as the link was set aside, the next run stops to point that out.
+      is_pointed_out = run_command("apply").stderr.contains("holds bytes that are nowhere else")
+      folder = if is_pointed_out { "app/sub/.adopt-spare" } else { "app/sub" }
+      expect on_disk() == ["{folder}/token = saved"]
+    }
+  })
+}
+
+test "whatever fails as a dead link is removed, another run finishes the work" with scenarios {
+  with_home(() => {
+    prepare_dead_link()
+    _ = simulate(() => run_command("apply"))
+    succeed("apply")
+
+    // The power cut can undo a removal whose sync failed. That's tidied up by the next run.
+    scenarios.power_loss()
+    succeed("apply")
+    expect on_disk() == ["app/sub/"]
+  })
+}
+
 test "a release line restores ordinary files on its own machine, and keeps their copies"
     with scenarios {
   with_home(() => {

@@ -117,6 +117,12 @@ pub fn Site.locate(self, path: HomePath) -> Location {
   location
 }
 
+// Whether `path` is a link of ours whose managed copy is gone.
+pub fn Site.is_dead_link(self, path: HomePath) -> Bool {
+  layer = @linked_layer(@item(in_home(path)), path) else return false
+  @item(in_layer(layer, path)) is none
+}
+
 // Whether there's a link of ours, or an interrupted run's spares, below a folder of the home. That
 // may be a large cache, so only names and links are read. What can't be read is passed over, since
 // a cache that's closed or busy mustn't stop a run.
