@@ -1,4 +1,4 @@
-// Carries out steps on a disk that has changed since they were planned.
+// Carries out steps on a disk that has changed since they were planned, or that loses power.
 import system { FakeDisk }
 import ./helpers { at, home_file, lay_out, on_disk, rules_of, site_with }
 import ./survey
@@ -121,4 +121,51 @@ test "nothing is copied, replaced or removed while a file in it is open for writ
   _file = io.open_to_write(home_file(open))
   expect carry_out(folders, step) fails :in_use(_)
   expect without_drafts() == before
+}
+
+// Writes files as a sync program or an application might, with nothing synced.
+fn lay_out_unsynced(files: [(Str, Str)]) {
+  for (path, contents) in files {
+    io.make_folders(home_file(path.cut_last('/').0), durable: false)
+    io.save(home_file(path), contents, durable: false)
+  }
+}
+
+// Carries out a plan until the power fails, at each change in turn and after the last.
+fn cut_power_during(list: Str, folders: Site) {
+  steps = steps_for(list, folders)
+  changes = each(0..=60)
+  Disk.power_loss_after = changes
+  var is_finished = true
+  {
+    for step in steps { carry_out(folders, step) }
+  } catch io.Error(_) {
+    is_finished = false
+  }
+
+  if changes == 60 { expect is_finished }  // So no change was left out.
+  Disk.restart(each(0..3))
+}
+
+test "a setting outlasts a power cut, even if its managed copy had only just arrived" {
+  list = each("adopt app", "adopt app/sub/a")
+  folders = site_with(["app/sub/a = 1"])
+  lay_out_unsynced([("settings/common/app/sub/a", "1")])
+  cut_power_during(list, folders)
+  expect io.read_text("/home/app/sub/a") == "1"
+}
+
+test "a local file outlasts a power cut, even if the home's copy had only just been written" {
+  list = each("local app", "local app/sub/a")
+  folders = site_with(["settings/common/app/sub/a = 1"])
+  lay_out_unsynced([("app/sub/a", "1")])
+  cut_power_during(list, folders)
+  expect on_disk().any(thing => thing.ends_with("app/sub/a = 1"))
+}
+
+test "a restored folder is whole after a power cut" {
+  list = each("release app", "local app")
+  folders = site_with(["app -> /home/settings/common/app", "settings/common/app/sub/a = 1"])
+  cut_power_during(list, folders)
+  expect io.read_text("/home/app/sub/a") == "1"
 }
