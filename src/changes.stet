@@ -31,6 +31,7 @@ fn Editor.carry_out(self, step: Step) {
     :sweep(:drafts(drafts)) => @site.top(drafts.area).remove_tree(drafts.at)
     :sweep(:spares(folder)) => @discard_spares(folder)
     :store(cleared, _) => @store_copy(cleared)
+    :close_above(cleared) => @make_layer_folders(cleared)
     :set_mode(cleared, mode) => @set_mode(in_layer(cleared.layer, cleared.path), mode)
     :create(parts) => @create(parts)
     :replace(parts) => @replace(parts)
@@ -40,22 +41,25 @@ fn Editor.carry_out(self, step: Step) {
 }
 
 fn Editor.store_copy(self, cleared: Cleared) {
-  (parent, name) = cleared.path.split_last()
-  @make_layer_folders(cleared.layer, parent)
+  name = cleared.path.split_last().1
+  source = @site.locate(cleared.path)
+  if @site.item(source) is none { fail Refusal.changed(in_home(cleared.path)) }
+
+  @make_layer_folders(cleared)
   drafts = @new_draft_folder(Location { area: :store, at: "" })
-  @copy_tree(@site.locate(cleared.path), drafts.child(name), cleared.path)
+  @copy_tree(source, drafts.child(name), cleared.path)
   @site.store.sync_tree(drafts.at)
   @site.store.rename_new(drafts.child(name).at, in_layer(cleared.layer, cleared.path).at)
   @site.store.remove(drafts.at)
 }
 
-// A file may be private only because a folder above it is, so the layer's folders are as closed as
-// those in the home.
-fn Editor.make_layer_folders(self, layer: Layer, path: HomePath) {
-  for depth in 0..=path.names.size {
-    folder = HomePath { names: copy path.names[..depth] }
-    original = @site.item(@site.locate(folder)) else fail Refusal.changed(in_home(folder))
-    location = in_layer(layer, folder)
+// A file may be private only because a folder above it is, so the layer's folders above it are made
+// as closed as those that the home has.
+fn Editor.make_layer_folders(self, cleared: Cleared) {
+  for depth in 0..cleared.path.names.size {
+    folder = HomePath { names: copy cleared.path.names[..depth] }
+    original = @site.item(@site.locate(folder)) else return
+    location = in_layer(cleared.layer, folder)
     if @site.item(location) is some(existing) and existing.kind is :folder {
       mode = site.merged_mode(original.mode, existing.mode)
       if mode != existing.mode { @set_mode(location, mode) }

@@ -64,12 +64,27 @@ test "a link isn't split into parts that have fallen behind it" {
   expect folders.locate(at("app")) == in_layer(:common, at("app"))
 }
 
+test "a draft is closed to other users" {
+  folders = site_with(["a = 1"])
+  replace = last_step("adopt a", folders)
+  lay_out(["a = 2"])
+  expect carry_out(folders, replace) fails :changed(_)
+  expect folders.item(in_home(HomePath {}).child(draft_name))?.mode == 0o700
+}
+
 test "a folder isn't stored without a link that has appeared in it" {
   folders = site_with(["app/a = 1"])
   store = steps_for("adopt app", folders)[0]
   lay_out(["app/link -> a"])
   expect carry_out(folders, store) fails :changed(_)
   expect not io.exists("/home/settings/common/app")
+}
+
+test "nothing is stored for a setting that has gone" {
+  folders = site_with(["app/a = 1", "other = 2"])
+  store = steps_for("adopt app/a", folders)[0]
+  io.remove_tree(home_file(each("app", "app/a")))
+  expect_refusal(folders, store, :changed(in_home(at("app/a"))))
 }
 
 test "a managed copy that arrives from another machine isn't overwritten" {
@@ -116,7 +131,8 @@ test "nothing is copied, replaced or removed while a file in it is open for writ
     ("local app", ["settings/common/app/sub/a = 1"], "settings/common/app/sub/a"),
   )
   folders = site_with(things + ["app/sub/a = 1", "settings/common/other = 2"])
-  step = steps_for(list, folders)[0]
+  step = steps_for(list, folders).first_where(step => step is not :close_above(_))
+    else panic("there's something to do")
   before = on_disk()
   _file = io.open_to_write(home_file(open))
   expect carry_out(folders, step) fails :in_use(_)

@@ -33,6 +33,7 @@ type Event =
   | save_anew(Place, Bool)  // as an application does that renames a new file over the old one
   | delete(Place)
   | delete_managed(Place)
+  | make_private(Place)
   | release(Place)
   | delete_release_lines
   | make_link
@@ -106,6 +107,12 @@ fn real_path(path: Str) -> Text? {
 
 fn is_link(path: Str) -> Bool { io.stat_no_follow(home_file(path))?.kind is some(:link) }
 
+// Whether other users are kept from a file, by its own mode or by that of a folder on the way.
+fn is_private(path: Str) -> Bool {
+  mode = file_details.metadata(home_file(path), follow: true)?.mode else return false
+  (mode & 0o077) == 0 or (path.cut_last('/') is (folder, some(_)) and is_private(folder))
+}
+
 // Each file as `path = contents`, where the path is the one in the home that it stands for.
 fn versions(things: [Text]) -> List<Text> {
   things.filter(thing => thing.contains(" = ")).map(file => {
@@ -119,6 +126,9 @@ type Outcome = done | bad_list | tied | stopped
 fn World.run(self, command: fn() fails BadLine | Tie | Stopped | Unfinished | io.Error) -> Outcome {
   paths = Place.all.map(place => Text(place.path)) + [Text(link_path)]
   read_before = paths.map(path => contents(path))
+  private_files = paths
+    .filter(path => path != link_path and contents(path) is not none and is_private(path))
+    .map(path => (path, real_path(path)))
   disk_before = on_disk()
   changes_before = Fs.changes_tried
   var outcome = Outcome.done
@@ -143,6 +153,14 @@ fn World.run(self, command: fn() fails BadLine | Tie | Stopped | Unfinished | io
 
   for index, path in paths {
     if read_before[index] is not none { expect contents(path) == read_before[index] }
+  }
+
+  // What was private still is, both by its path and wherever it has been moved to.
+  for (path, was_at) in private_files {
+    expect is_private(path)
+    if real_path(path) is some(real) and real != was_at {
+      expect is_private(real.trim_prefix("/home/"))
+    }
   }
 
   for thing in disk_after.filter(thing => not disk_before.has(thing)) {
@@ -272,6 +290,9 @@ fn World.play(edit self, event: Event, folders: Site) {
     :delete_managed(place) => for layer in layers {
       io.remove_tree(home_file("settings/{layer}/{place.path}"))
     }
+    :make_private(place) => if real_path(place.path) is some(real) {
+      file_details.chmod(system.any_path(real), if place.is_folder { 0o700 } else { 0o600 })
+    }
     :delete_release_lines => @released.clear()
     :make_link => if real_path("app/sub") is not none and not is_link(link_path) {
       file_details.make_symlink(system.any_path("../a"), home_file(link_path))
@@ -324,10 +345,23 @@ test "a machine catches up with any one change that was made on the other" {
     Event.save_anew(place, true),
     Event.delete(place),
     Event.delete_managed(place),
+    Event.make_private(place),
     Event.release(place),
   )
   start = each(split_on_both, [Event.make_link, :switch_machine(:exact), :switch_machine(:exact)])
   play_all(start + [change, :switch_machine(each(Sync.all))])
+}
+
+test "what's private stays so through any two changes to one path's lines" {
+  place = each(Place.all)
+  lines = [Line.local(place), :variant(place, :linux), :variant(place, :desk)]
+  line = each(lines)
+  play_all([
+    :toggle(line),
+    :make_private(each(Place.app, :sub)),
+    :toggle(line),
+    :toggle(each(lines)),
+  ])
 }
 
 test "a local file isn't taken from under a link that's in the managed folder" {

@@ -294,6 +294,58 @@ test "what was private stays private, and what could run still can" with scenari
   })
 }
 
+test "a private folder stays private when it's adopted, split or released" with scenarios {
+  list = each("adopt ssh\nlocal ssh/keys/id", "adopt ssh\nrelease ssh")
+  with_home(() => {
+    lay_out(["ssh/keys/id = 1"])
+    file_details.chmod(home_file("ssh"), 0o700)
+    file_details.chmod(home_file("ssh/keys"), 0o750)
+    for text in ["adopt ssh", list] {
+      write_list(text)
+      succeed("apply")
+      expect mode_of("ssh") == 0o700 and mode_of("ssh/keys") == 0o750
+    }
+
+    expect on_disk().has("ssh/keys/id = 1")
+  })
+}
+
+test "a new machine's folders are as closed as their managed copies" with scenarios {
+  with_home(() => {
+    lay_out(["settings/common/ssh/keys/a = 1", "settings/variants/work/ssh/keys/a = 2"])
+    file_details.chmod(home_file("settings/common/ssh"), 0o700)
+    file_details.chmod(home_file("settings/variants/work/ssh/keys"), 0o750)
+    write_list("adopt ssh/keys/a")
+    succeed("apply")
+    expect mode_of("ssh") == 0o700 and mode_of("ssh/keys") == 0o750
+  })
+}
+
+test "a layer's folders are as closed as those above a setting in the home" with scenarios {
+  managed = each("settings/", "settings/common/ssh/", "settings/common/ssh/config = 1")
+  list = each("adopt ssh/config", "adopt ssh\nlocal ssh/id", "adopt ssh")
+  with_home(() => {
+    lay_out(["ssh/config = 1", managed])
+    file_details.chmod(home_file("ssh"), 0o700)
+    write_list(list)
+    succeed("apply")
+    expect mode_of("settings/common/ssh") == 0o700
+  })
+}
+
+test "where two copies meet, the owner keeps the rights of either, and others those of both"
+    with scenarios {
+  (mine, managed) = each((0o465, 0o746), (0o746, 0o465))
+  with_home(() => {
+    lay_out(["a = 1", "settings/common/a = 1"])
+    file_details.chmod(home_file("a"), mine)
+    file_details.chmod(home_file("settings/common/a"), managed)
+    write_list("adopt a")
+    succeed("apply")
+    expect mode_of("a") == 0o744
+  })
+}
+
 test "a disk that can't swap names keeps its file" with scenarios {
   with_home(() => {
     lay_out(["a = 1"])

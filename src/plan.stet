@@ -16,6 +16,7 @@ pub type Part =
 pub type Step =
   | sweep(Leftover)
   | store(Cleared, from: Layer?)  // Copies what the path reads into its layer.
+  | close_above(Cleared)          // Makes the layer's folders above a path as closed as the home's.
   | set_mode(Cleared, Mode)
   | create(Parts)  // Fills a path that has nothing.
   | replace(Parts)
@@ -69,7 +70,7 @@ fn Planner.visit(edit self, node: Node) {
   if node.link is not none or node.item is none { return @rebuild(node) }
 
   if @clear(node) is some(cleared) {
-    @gather(node, cleared.layer)
+    @prepare_layer(node, cleared)
     @plan.steps.push(:replace([:link(cleared)]))
   } else {
     @explain(node)
@@ -91,7 +92,7 @@ fn Planner.rebuild(edit self, node: Node) {
 
 fn Planner.parts_for(edit self, node: Node) -> List<Part> {
   if @clear(node) is some(cleared) {
-    @gather(node, cleared.layer)
+    @prepare_layer(node, cleared)
     return [:link(cleared)]
   }
 
@@ -124,6 +125,16 @@ fn is_movable(node: Node) -> Bool {
   node.item?.kind is none | some(:file | :folder)
     and not node.is_mount
     and node.children.all(child => is_movable(child))
+}
+
+// Plans what has to come before a node is linked.
+fn Planner.prepare_layer(edit self, node: Node, cleared: Cleared) {
+  // Storing a copy closes the folders above it, but one that's there already may be in open ones.
+  if node.item is not none and node.stored is not none and node.link != cleared.layer {
+    @plan.steps.push(:close_above(cleared))
+  }
+
+  @gather(node, cleared.layer)
 }
 
 // Plans to give `layer` all that can be read at or below a node that has been cleared.

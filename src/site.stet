@@ -25,7 +25,17 @@ const chunk_bytes = 1 << 16
 
 // A mode for one file that stands for two. Its owner can do all that she could with either, and
 // other users only what they could with both.
-pub fn merged_mode(a: Mode, b: Mode) -> Mode { ((a | b) & 0o700) | (a & b & 0o077) }
+pub fn merged_mode(a: Mode, b: Mode) -> Mode {
+  claim every bit in 0..9 {
+    grants(result, bit)
+      == if bit >= 6 { grants(a, bit) or grants(b, bit) } else { grants(a, bit) and grants(b, bit) }
+  }
+
+  ((a | b) & 0o700) | (a & b & 0o077)
+}
+
+// Bits 6 to 8 of a mode are the owner's.
+spec fn grants(mode: Int, bit: Int) -> Bool { 0 <= bit < 9 and ((mode >> bit) & 1) == 1 }
 
 pub fn Location.child(self, name: Str) -> Location {
   Location { area: @area, at: if @at == "" { name } else { "{@at}/{name}" } }

@@ -18,6 +18,7 @@ pub fn step_lines(step: Step) -> List<Text> {
         [line("move", cleared.path, " to {to}")]
       }
     }
+    :close_above(_) => []
     :set_mode(cleared, mode) => [
       line("chmod", cleared.path, " in {layer_name(cleared.layer)} to {mode.to_radix(8, 3)}"),
     ]
