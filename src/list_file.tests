@@ -15,6 +15,13 @@ test "each kind of line is read, among comments and blank lines" {
     == [Variant { name: "work", conditions: Conditions { host: "desk", os: "linux" }, line: 6 }]
 }
 
+test "a release line keeps its conditions, and a byte-order mark is ignored" {
+  expect parse("\u{feff}release a arch=ARM64 os=macos\nrelease b").released == [
+    Release { path: at("a"), conditions: Conditions { os: "macos", arch: "arm64" } },
+    Release { path: at("b"), conditions: Conditions {} },
+  ]
+}
+
 test "a mistake is reported with its line" {
   line = each(
     "adopt",
@@ -30,6 +37,9 @@ test "a mistake is reported with its line" {
     "variant a b hots=c",
     "variant a b os=darwin",
     "variant a b host=",
+    "variant a b arch",
+    "variant a b arch=c arch=d",
+    "variant a b os=linux os=macos",
     "variant a b host=desk.example",
     "variant a b host=c host=d",
   )

@@ -1,6 +1,7 @@
 // These tests run the real main on a simulated machine.
 import file_details
 import sim
+import unix { FakeProcess }
 import server/scenarios { CommandResult, main_host, run_command, write_file }
 import ./helpers { home_file, lay_out, on_disk }
 
@@ -42,6 +43,33 @@ test "a tie stops the plan" with scenarios {
     )
     expect run_command("plan --host laptop").exit_code == 0
   })
+}
+
+// The simulated machine is named server, and calls its processor fake.
+test "the machine's own name, system and processor choose its variant" with scenarios {
+  with_home(() => {
+    lay_out(["a = 1"])
+    write_list("""
+      variant a other_host host=desk os=linux arch=fake
+      variant a other_system host=server os=macos arch=fake
+      variant a other_processor host=server os=linux arch=arm64
+      variant a less_specific host=server os=linux
+      variant a mine host=server os=linux arch={each("fake", "FAKE")}
+      """)
+    expect run_command("plan") == printed("""
+      move    ~/a to variants/mine
+      link    ~/a to variants/mine
+      """)
+  })
+}
+
+test "a machine is described in the words that conditions use" with Process = FakeProcess.new() {
+  Process.host_name.answer_next(:ok("Annas-Mac.local"))
+  Process.system.answer_next(:macos)
+  Process.uname.answer_next(:ok("ARM64"))
+  expect this_machine(Options { store: none, host: none, command: :plan })
+    == Machine { host: "annas-mac", os: "macos", arch: "arm64" }
+  expect Process.uname(:machine) called
 }
 
 test "a folder is linked whole unless something local could be in it" with scenarios {
@@ -110,7 +138,8 @@ test "the managed folder is never moved into itself" with scenarios {
       note    ~/.config is split, to leave room for local files
       note    ~/.config/dots stays local
       """)
-    expect run_command("plan --store /home")
+    write_file("/adopt.list", "")
+    expect run_command("plan --store {each("/home", "/")}")
       == refusal(2, "the managed folder can't be the home folder, or hold it")
   })
 }
@@ -139,7 +168,7 @@ test "someone else's link stops the plan only if the list depends on it" with sc
     write_list("adopt alias/token")
     expect run_command("plan")
       == refusal(1, "~/alias isn't an ordinary folder, but a path in it is listed")
-    write_list("adopt app\nlocal alias/token")
+    write_list("adopt app\nlocal {each("alias/token", "alias/**/token")}")
     expect run_command("plan")
       == refusal(1, "~/alias is a symbolic link, so mark what's local in it by its real path")
     write_list("adopt app\nlocal */cache\nlocal alias")
@@ -351,9 +380,21 @@ test "a disk that can't swap names keeps its file" with scenarios {
     lay_out(["a = 1"])
     write_list("adopt a")
     main_host().edit_disk(disk => { disk.supports_swaps = false })
-    expect run_command("apply").stderr
-      == "adopt: ~/a is on a disk that can't swap two names in one step\n"
+    outcome = run_command("apply")
+    expect outcome.exit_code == 3
+    expect outcome.stderr == "adopt: ~/a is on a disk that can't swap two names in one step\n"
     expect on_disk() == ["a = 1", "settings/common/a = 1"]
+  })
+}
+
+test "a file that can't be read ends the run with 3, and stays as it is" with scenarios {
+  with_home(() => {
+    lay_out(["a = 1"])
+    file_details.chmod(home_file("a"), 0o200)
+    write_list("adopt a")
+    expect run_command("apply").exit_code == 3
+    file_details.chmod(home_file("a"), 0o600)
+    expect on_disk()[0] == "a = 1"
   })
 }
 

@@ -16,6 +16,11 @@ test "a wildcard stays within one name, and matches hidden ones" {
   expect not tokens.covers(at(each("app", "app/a/b.token", "app/a.tokens")))
 }
 
+test "a question mark stands for one character" {
+  expect mark("ssh/id_?sa").covers(at(each("ssh/id_rsa", "ssh/id_ésa")))
+  expect not mark("ssh/id_?sa").covers(at(each("ssh/id_sa", "ssh/id_ecdsa")))
+}
+
 test "two stars stand for any number of folders" {
   tokens = mark("app/**/*.token")
   expect tokens.covers(at(each("app/a.token", "app/a/b/c.token", "app/a.token/b")))
@@ -30,7 +35,7 @@ test "an exact mark has no wildcards" {
 }
 
 test "a pattern that would match less than it seems to is refused" {
-  expect mark(each("a/*.\{pem,key}", "a/id_[rd]sa")) fails :unsupported_syntax
+  expect mark(each("a/*.\{pem,key}", "a/id_[rd]sa", `a/b\ c`)) fails :unsupported_syntax
   expect mark(each("a/**", "a/**.pem", "**/a/b")) fails :misplaced_stars
   expect mark("*.pem") fails :no_folder
   expect mark("~/*.pem").covers(at("a.pem"))

@@ -52,6 +52,13 @@ expect_same_bytes
 [ -z "$(find "$HOME" -type l)" ] || fail "a link is left after the release"
 [ "$(cd before && ls -l .bashrc)" = "$(cd "$HOME" && ls -l .bashrc)" ] || fail "a mode or time changed"
 
+# The conditions are met by what this machine calls itself.
+echo 'tuned' > "$HOME/.tuning"
+echo "variant .tuning here host=$(uname -n | cut -d . -f 1) arch=$(uname -m)" > "$list"
+expect_exit 0 apply
+[ -f "$HOME/settings/variants/here/.tuning" ] || fail "this machine's variant wasn't chosen"
+rm "$HOME/.tuning"
+
 # The managed folder can be on another disk.
 if other_disk=$(mktemp -d -p /dev/shm 2> /dev/null); then
   trap 'rm -rf "$other_disk"' EXIT
