@@ -1,5 +1,4 @@
 // The commands. Each makes a whole plan and checks it before it changes anything.
-import shlex
 import system
 import ./changes { Refusal }
 import ./home_path { HomePath }
@@ -43,7 +42,7 @@ pub fn release(folders: Site, this: Machine, paths: [HomePath], is_dry_run: Bool
   for path in paths {
     if not releasing_only(text, folders, this).is_released(path) {
       if not text.is_empty() and not text.ends_with("\n") { text.add("\n") }
-      text.add("release {shlex.quote(path.relative())} host={shlex.quote(this.host)}\n")
+      text.add(list_file.release_line(path, this.host))
     }
   }
 

@@ -55,6 +55,13 @@ pub fn parse(text: Str, managed_folder: HomePath? = none) -> Listing {
   listing
 }
 
+// The line that releases `path` on one machine.
+pub fn release_line(path: HomePath, host: Str) -> Text {
+  // Without its own ~/ in front, a folder named ~ would be read as the home.
+  written = if path.names is ["~", ..] { path.shown() } else { path.relative() }
+  "release {shlex.quote(written)} host={shlex.quote(host)}\n"
+}
+
 fn parse_entry(text: Str, line: Int) -> Entry {
   words = shlex.split(text, skip_comments: true) else fail Mistake { message: "a quote is open" }
   match words {

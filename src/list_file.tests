@@ -55,3 +55,19 @@ test "what has to stay local can't be adopted" {
 test "any text is read or refused" (text: Text) {
   _ = parse(text) catch BadLine(_) { Listing {} }
 }
+
+fn expect_release_reads_back(names: [Text]) {
+  path = HomePath { names }
+  expect parse(release_line(path, "desk")).released
+    == [Release { path, conditions: Conditions { host: "desk" } }]
+}
+
+test "a release line reads back as the path that it was written for" (first: Text, second: Text) {
+  names = [first, second].filter(name => home_path.is_plain_name(name) and not name.has('\n'))
+  if not names.is_empty() { expect_release_reads_back(names) }
+}
+
+test "a release line can name what a shell or the list would take for something else" {
+  name = each("~", "#a", "it's", "a b", "*", "a\r", `a\`, "host=x", "\u{feff}")
+  expect_release_reads_back(each([Text(name)], [Text(name), "a"], ["a", Text(name)]))
+}

@@ -80,9 +80,15 @@ fn open_site(options: Options) -> Site {
 
 // Takes a path as the list has it, or as the shell expands one that begins with ~.
 fn setting_path(text: Str, folders: Site) -> HomePath {
+  if text.has('\n') {
+    fail CannotStart {
+      message: "the list can't name a path with a line break, so release the folder above it",
+    }
+  }
+
   homes = ["{Env.get("HOME") else ""}", folders.home_path]
   relative = homes.filter_map(home => text.strip_prefix("{home.trim_suffix("/")}/")).first()
-  home_path.parse(relative else text)
+  home_path.parse(if relative is some(below) { "~/{below}" } else { Text(text) })
     else fail CannotStart { message: "\"{text}\" isn't a path below the home folder" }
 }
 

@@ -620,6 +620,39 @@ test "a release changes nothing else, and works despite a tie or a deleted line"
   })
 }
 
+test "a folder named ~ isn't taken for the home by a release" with scenarios {
+  with_home(() => {
+    lay_out(["a = 1", "~/a = 2"])
+    write_list("adopt a\nadopt ~/~/a")
+    succeed("apply")
+    succeed("release {each("/home/~/a", "'~/~/a'")}")
+    succeed("apply")
+    expect io.real_path("/home/~/a") == "/home/~/a"
+    expect io.real_path("/home/a") == "/home/settings/common/a"
+  })
+}
+
+test "a path that no line could name isn't released" with scenarios {
+  with_home(() => {
+    lay_out(["app/a\nb = 1"])
+    write_list("adopt app")
+    succeed("apply")
+    expect run_command("release 'app/a\nb'")
+      == refusal(2, "the list can't name a path with a line break, so release the folder above it")
+  })
+}
+
+test "a release that splits a folder doesn't link what's local in it" with scenarios {
+  with_home(() => {
+    lay_out(["app/a = 1", "app/token = 2"])
+    write_list("adopt app")
+    succeed("apply")
+    write_list("adopt app\nlocal app/token")
+    succeed("release app/a")
+    expect on_disk() == ["app/a = 1", "app/token = 2", "settings/common/app/a = 1"]
+  })
+}
+
 test "a mistyped path releases nothing" with scenarios {
   with_home(() => {
     lay_out(["app/a = 1", "other = 2"])

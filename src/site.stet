@@ -61,7 +61,8 @@ pub fn Site.top(self, area: Area) -> read io.Folder {
 
 // Where the managed folder is, if it's in the home.
 pub fn Site.store_in_home(self) -> HomePath? {
-  home_path.parse(try @store_path.strip_prefix("{@home_path.trim_suffix("/")}/"))
+  below = try @store_path.strip_prefix("{@home_path.trim_suffix("/")}/")
+  home_path.parse("~/{below}")
 }
 
 // Describes a link itself. Returns none if nothing is there.

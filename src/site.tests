@@ -15,6 +15,12 @@ test "only a link to the same path in a layer is ours" {
   expect site.locate(other) == in_home(other)
 }
 
+test "the managed folder's place in the home is known, even below a folder named ~" {
+  site = site_with([])
+  expect site.store_in_home() == at("settings")
+  expect Site { ..site, store_path: "/home/~/dots" }.store_in_home() == at("~/~/dots")
+}
+
 test "files are compared to their last byte" {
   long = "x".repeat(2 * chunk_bytes)
   site = site_with(["a = {long}1", "same = {long}1", "other = {long}2", "longer = {long}12"])
