@@ -12,12 +12,20 @@ pub type Role = local | released | adopted(Layer) | unlisted
 pub data Winner { path: HomePath, name: Text }
 
 // `listed` has each path that's adopted on this machine, whether by itself or as a variant.
-pub data Rules {
-  listed: List<HomePath>,
-  winners: List<Winner>,
-  local: List<Mark>,
-  released: List<HomePath>,
+pub type Rules {
+  pub readonly listed: List<HomePath>,
+  pub readonly winners: List<Winner>,
+  pub readonly local: List<Mark>,
+  pub readonly released: List<HomePath>,
 }
+  claim every winner in @winners { @listed.has(winner.path) }
+
+  // A path has at most one winner.
+  claim every a in @winners {
+    every b in @winners {
+      if a.path == b.path { a.name == b.name }
+    }
+  }
 
 pub data Tie { path: HomePath, first: Variant, second: Variant }
 
@@ -52,6 +60,23 @@ pub fn for_machine(listing: Listing, this: Machine) -> Rules {
 
   claim if succeeds { result.local == listing.local }
 
+  // A path is listed if a line adopts it, or one of its variants wins here.
+  claim if succeeds {
+    every path: HomePath {
+      result.listed.has(path)
+        == (listing.adopted.has(path) or any winner in result.winners { winner.path == path })
+    }
+  }
+
+  // A release line counts on the machines that it matches, and on no others.
+  claim if succeeds {
+    every path: HomePath {
+      result.released.has(path) == any release in listing.released {
+        release.path == path and release.conditions.match_machine(this)
+      }
+    }
+  }
+
   var winners = List<Winner>()
   for path, variants in listing.variants {
     match machine.choose(variants, this) {
@@ -85,8 +110,31 @@ pub fn Rules.holds_released(self, folder: HomePath) -> Bool {
   @released.any(released => released.is_below(folder))
 }
 
+pub spec fn Rules.is_listed(self, path: HomePath) -> Bool {
+  any listed in @listed { path.is_within(listed) }
+}
+
+// Whether `winner` is for `path` or a folder above it, and no other winner is nearer.
+pub spec fn Rules.is_nearest(self, winner: Winner, path: HomePath) -> Bool {
+  path.is_within(winner.path) and every other in @winners {
+    if path.is_within(other.path) { other.path.names.size <= winner.path.names.size }
+  }
+}
+
+// Whether `layer` is the nearest winner's, or is the common one if no variant wins for `path`.
+pub spec fn Rules.belongs_in(self, path: HomePath, layer: Layer) -> Bool {
+  match layer {
+    :common => every winner in @winners { not path.is_within(winner.path) }
+    :variant(name) => any winner in @winners { winner.name == name and @is_nearest(winner, path) }
+  }
+}
+
 pub fn Rules.role(self, path: HomePath) -> Role {
   claim (result is :local) == @is_local(path)
+  claim (result is :released) == (@is_released(path) and not @is_local(path))
+  claim (result is :adopted(_))
+    == (@is_listed(path) and not @is_local(path) and not @is_released(path))
+  claim if result is :adopted(layer) { @belongs_in(path, layer) }
 
   if @is_local(path) { return :local }
   if @is_released(path) { return :released }
@@ -104,6 +152,9 @@ fn Rules.layer_for(self, path: HomePath) -> Layer? {
     }
   }
 
+  claim (result is not none) == @is_listed(path)
+  claim if result is some(layer) { @belongs_in(path, layer) }
+
   above = @winners.filter(winner => path.is_within(winner.path))
   if above.max_by(winner => winner.path.names.size) is some(nearest) {
     return :variant(nearest.name)
@@ -115,6 +166,18 @@ fn Rules.layer_for(self, path: HomePath) -> Layer? {
 // Whether the list lets one link to `layer` stand for `folder` and all that it could ever hold.
 pub fn Rules.allows_whole(self, folder: HomePath, layer: Layer) -> Bool {
   claim if result { not @may_hold_local(folder) }
+  claim if result {
+    every listed in @listed {
+      if listed.is_below(folder) { @belongs_in(listed, layer) }
+    }
+  }
+
+  // A folder is split only for something that's local, released or in another layer.
+  claim if not result {
+    @may_hold_local(folder)
+      or any released in @released { folder.is_within(released) or released.is_within(folder) }
+      or any listed in @listed { listed.is_below(folder) and not @belongs_in(listed, layer) }
+  }
 
   not @may_hold_local(folder)
     and not @is_released(folder)
@@ -133,14 +196,66 @@ pub fn Rules.clear(self, path: HomePath, layer: Layer, is_folder: Bool) -> Clear
     }
   }
 
+  // All that's adopted and would be read through the link is in the layer that it belongs in.
+  claim if result is not none and @is_listed(path) { @belongs_in(path, layer) }
+  claim if result is not none and is_folder {
+    every inside: HomePath {
+      if inside.is_within(path) and @is_listed(inside) { @belongs_in(inside, layer) }
+    }
+  }
+
   // Nothing else is refused.
   claim if result is none {
-    @is_local(path) or @is_released(path) or (is_folder and not @allows_whole(path, layer))
+    @is_local(path)
+      or @is_released(path)
+      or (@is_listed(path) and not @belongs_in(path, layer))
+      or (is_folder and not @allows_whole(path, layer))
   }
 
   if @is_local(path) or @is_released(path) { return none }
+  if @layer_for(path) is some(own) and own != layer { return none }
   if is_folder and not @allows_whole(path, layer) { return none }
+  prove every inside: HomePath {
+    if is_folder and inside.is_within(path) and @is_listed(inside) { @belongs_in(inside, layer) }
+  } by {
+    listed_paths_decide(self, path, layer, inside)
+  }
+
   Cleared { path, layer, is_folder }
+}
+
+// A path belongs where the nearest listed path above it does, so only those need to be looked at.
+proof fn listed_paths_decide(rules: Rules, folder: HomePath, layer: Layer, inside: HomePath) {
+  require inside.is_within(folder), rules.is_listed(inside)
+  require if rules.is_listed(folder) { rules.belongs_in(folder, layer) }
+  require every listed in rules.listed {
+    if listed.is_below(folder) { rules.belongs_in(listed, layer) }
+  }
+
+  claim rules.belongs_in(inside, layer)
+
+  above = rules.listed.filter(listed => inside.is_within(listed))
+  if above.max_by(listed => listed.names.size) is some(nearest) {
+    same_winners(
+      rules,
+      if nearest.names.size > folder.names.size { nearest } else { folder },
+      layer,
+      inside,
+    )
+  }
+}
+
+proof fn same_winners(rules: Rules, folder: HomePath, layer: Layer, inside: HomePath) {
+  require inside.is_within(folder), rules.belongs_in(folder, layer)
+  require every winner in rules.winners {
+    if inside.is_within(winner.path) { winner.path.names.size <= folder.names.size }
+  }
+
+  claim rules.belongs_in(inside, layer)
+
+  prove every winner in rules.winners {
+    inside.is_within(winner.path) == folder.is_within(winner.path)
+  }
 }
 
 // The names in `folder` that are listed, or that lead to something listed.

@@ -28,6 +28,15 @@ test "a local mark or another layer keeps the folders above it from being linked
   expect rules.allows_whole(at("app/c"), :common)
 }
 
+test "a path that's adopted is cleared only for its own layer" {
+  rules = rules_of("adopt a\nadopt b\nvariant b work host=desk")
+  is_folder = each(true, false)
+  expect rules.clear(at("a"), :common, is_folder) is not none
+  expect rules.clear(at("a"), :variant("work"), is_folder) is none
+  expect rules.clear(at("b/c"), :variant("work"), is_folder) is not none
+  expect rules.clear(at("b/c"), each(Layer.common, :variant("home")), is_folder) is none
+}
+
 test "another machine's variants neither tie nor split a folder" {
   rules = rules_of("adopt app\nvariant app/a one host=laptop\nvariant app/a two os=macos")
   expect rules.allows_whole(at("app"), :common)
