@@ -6,7 +6,7 @@ import ./list_file { Listing }
 import ./machine { Machine }
 import ./obstacles
 import ./plan { Plan }
-import ./rules { Rules }
+import ./rules { Layer, Rules }
 import ./site { Site }
 import ./survey
 import ./wording
@@ -22,8 +22,21 @@ pub fn apply(folders: Site, this: Machine, is_dry_run: Bool) {
   claim before changes.carry_out(_, _) { rules.for_machine returned _ and checked_plan returned _ }
   claim never uses files except [files.read, changes.carry_out]
 
+  // Each move and link is one that the list allows on this machine.
+  claim before changes.carry_out(_, step) {
+    last list_file.parse returned listing and every path: HomePath, layer: Layer {
+      if step.reaches(path, layer) { rules.list_allows(listing, this, path, layer) }
+    }
+  }
+
   listing = list_file.parse(read_list(folders), folders.store_in_home())
   planned = checked_plan(folders, rules.for_machine(listing, this), within: [HomePath {}])
+  prove every step in planned.steps {
+    every path: HomePath, layer: Layer {
+      if step.reaches(path, layer) { rules.list_allows(listing, this, path, layer) }
+    }
+  }
+
   go_through(folders, planned, is_dry_run)
 }
 
@@ -36,6 +49,15 @@ pub fn release(folders: Site, this: Machine, paths: [HomePath], is_dry_run: Bool
   claim before changes.save_list(_, _) { checked_plan returned _ }
   claim before changes.carry_out(_, _) { changes.save_list returned _ }
   claim never uses files except [files.read, changes.carry_out, changes.save_list]
+
+  // Nothing local is moved or linked as a folder is split.
+  claim before changes.carry_out(_, step) {
+    last list_file.parse returned listing and every path: HomePath, layer: Layer {
+      if step.reaches(path, layer) {
+        not any mark in listing.local { mark.covers(path) }
+      }
+    }
+  }
 
   var text = read_list(folders)
   listing = list_file.parse(text, folders.store_in_home())
@@ -78,6 +100,10 @@ fn is_releasable(path: HomePath, listing: Listing, planned: Plan, folders: Site)
 fn read_list(folders: Site) -> Text { folders.store.read_text(list_file.file_name) }
 
 fn checked_plan(folders: Site, in_force: Rules, within: [HomePath]) -> Plan {
+  claim if succeeds {
+    every step in result.steps { step.is_permitted(in_force) }
+  }
+
   surveyed = survey.take_survey(folders, in_force, within)
   planned = plan.make(surveyed, in_force)
   found = obstacles.find(surveyed, planned, in_force, folders.store_path)

@@ -32,6 +32,8 @@ pub fn HomePath.split_last(self) -> (HomePath, Text) {
 
 // Whether this is `folder` or something below it.
 pub fn HomePath.is_within(self, folder: HomePath) -> Bool {
+  claim result == (folder.names.size <= @names.size and @names[..folder.names.size] == folder.names)
+
   folder.names.size <= @names.size
     and every i in 0..folder.names.size { @names[i] == folder.names[i] }
 }

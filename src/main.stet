@@ -4,6 +4,7 @@ import io
 import settings
 import system
 import unix { Process }
+import ./changes
 import ./commands { Stopped, Unfinished }
 import ./home_path { HomePath }
 import ./list_file { BadLine }
@@ -93,6 +94,18 @@ fn setting_path(text: Str, folders: Site) -> HomePath {
 }
 
 fn run(options: Options) {
+  claim if options.command is :plan | :release(_, Release { dry_run: true }) {
+    changes.carry_out never called and changes.save_list never called
+  }
+
+  claim never uses files except [
+    files.read,
+    io.Folder.open_to_edit,
+    io.Folder.lock,
+    changes.carry_out,
+    changes.save_list,
+  ]
+
   folders = open_site(options)
   this = this_machine(options)
   _lock = folders.store.lock(shared: options.command is :plan)

@@ -29,7 +29,11 @@ fn name_pattern(name: Str) -> NamePattern {
   if name.has('*') or name.has('?') { :wildcard(name) } else { :exact(name) }
 }
 
-pub fn exactly(path: HomePath) -> Mark { Mark { leading: path.names.map(name => :exact(name)) } }
+pub fn exactly(path: HomePath) -> Mark {
+  claim every other: HomePath { result.covers(other) == other.is_within(path) }
+
+  Mark { leading: path.names.map(name => :exact(name)) }
+}
 
 // Takes the names in `path` as patterns. `has_folder` says whether it was written with a slash.
 pub fn pattern(path: HomePath, has_folder: Bool) -> Mark {

@@ -47,9 +47,30 @@ pub fn Part.path(self) -> HomePath {
   }
 }
 
+// Whether the step puts `path` in `layer`, or makes a link through which it's read from there.
+pub spec fn Step.reaches(self, path: HomePath, layer: Layer) -> Bool {
+  match self {
+    :store(cleared, _) | :close_above(cleared) | :set_mode(cleared, _) =>
+      cleared.reaches(path, layer)
+    :create(parts) | :replace(parts) => any part in parts {
+      part is :link(cleared) and cleared.reaches(path, layer)
+    }
+    :sweep(_) | :unlink(_) | :evict(_, _) => false
+  }
+}
+
+pub spec fn Step.is_permitted(self, rules: Rules) -> Bool {
+  every path: HomePath, layer: Layer {
+    if @reaches(path, layer) { rules.allows(path, layer) }
+  }
+}
+
 type Planner { rules: read Rules, plan: Plan = Plan {} }
+  claim every step in @plan.steps { step.is_permitted(@rules) }
 
 pub fn make(survey: Survey, rules: Rules) -> Plan {
+  claim every step in result.steps { step.is_permitted(rules) }
+
   var planner = Planner { rules }
   for leftover in survey.leftovers { planner.plan.steps.push(:sweep(leftover)) }
   for node in survey.top { planner.visit(node) }
@@ -91,6 +112,10 @@ fn Planner.rebuild(edit self, node: Node) {
 }
 
 fn Planner.parts_for(edit self, node: Node) -> List<Part> {
+  claim every part in result {
+    if part is :link(cleared) { @rules.permits(cleared) }
+  }
+
   if @clear(node) is some(cleared) {
     @prepare_layer(node, cleared)
     return [:link(cleared)]
@@ -129,6 +154,8 @@ fn is_movable(node: Node) -> Bool {
 
 // Plans what has to come before a node is linked.
 fn Planner.prepare_layer(edit self, node: Node, cleared: Cleared) {
+  proved require @rules.permits(cleared)
+
   // Storing a copy closes the folders above it, but one that's there already may be in open ones.
   if node.item is not none and node.stored is not none and node.link != cleared.layer {
     @plan.steps.push(:close_above(cleared))

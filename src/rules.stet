@@ -38,6 +38,42 @@ pub type Cleared {
 
 pub Cleared is Equal
 
+// Whether a link that has this permission would have `path` read from `layer`.
+pub spec fn Cleared.reaches(self, path: HomePath, layer: Layer) -> Bool {
+  layer == @layer and (path == @path or (@is_folder and path.is_within(@path)))
+}
+
+// Whether a `variant` line for `varied` matches this machine, and `path` is at or below that.
+pub spec fn varies_here(listing: Listing, this: Machine, varied: HomePath, path: HomePath) -> Bool {
+  path.is_within(varied)
+    and listing.variants.get(varied) is some(variants)
+    and machine.choose(variants, this) is not :no_match
+}
+
+// Whether the list's own lines let this machine read `path` from `layer`.
+pub spec fn list_allows(listing: Listing, this: Machine, path: HomePath, layer: Layer) -> Bool {
+  is_kept_home = any mark in listing.local { mark.covers(path) }
+    or any release in listing.released {
+      path.is_within(release.path) and release.conditions.match_machine(this)
+    }
+
+  has_variant = any varied, _ in listing.variants { varies_here(listing, this, varied, path) }
+  is_nearest_winner = any varied, variants in listing.variants {
+    path.is_within(varied)
+      and machine.choose(variants, this) is :winner(best)
+      and layer == :variant(best.name)
+      and every other, _ in listing.variants {
+        if varies_here(listing, this, other, path) { other.names.size <= varied.names.size }
+      }
+  }
+
+  is_adopted = any adopted in listing.adopted { path.is_within(adopted) }
+
+  // A path whose line was deleted stays in whichever layer it's linked to.
+  not is_kept_home
+    and if has_variant { is_nearest_winner } else { not is_adopted or layer is :common }
+}
+
 pub fn for_machine(listing: Listing, this: Machine) -> Rules {
   // A tie stops the plan, and nothing else does here.
   claim fails
@@ -77,6 +113,12 @@ pub fn for_machine(listing: Listing, this: Machine) -> Rules {
     }
   }
 
+  claim if succeeds {
+    every path: HomePath, layer: Layer {
+      if result.allows(path, layer) { list_allows(listing, this, path, layer) }
+    }
+  }
+
   var winners = List<Winner>()
   for path, variants in listing.variants {
     match machine.choose(variants, this) {
@@ -87,12 +129,48 @@ pub fn for_machine(listing: Listing, this: Machine) -> Rules {
   }
 
   released = listing.released.filter(release => release.conditions.match_machine(this))
-  Rules {
+  rules = Rules {
     listed: listing.adopted + winners.map(winner => winner.path),
     winners,
     local: listing.local,
     released: released.map(release => release.path),
   }
+
+  prove every path: HomePath, layer: Layer {
+    if rules.allows(path, layer) { list_allows(listing, this, path, layer) }
+  } by {
+    rules_keep_to_the_list(rules, listing, this, path, layer)
+  }
+
+  rules
+}
+
+proof fn rules_keep_to_the_list(
+  rules: Rules,
+  listing: Listing,
+  this: Machine,
+  path: HomePath,
+  layer: Layer,
+) {
+  require rules.allows(path, layer), rules.local == listing.local
+  require every adopted in listing.adopted { rules.listed.has(adopted) }
+  require every release in listing.released {
+    if release.conditions.match_machine(this) { rules.released.has(release.path) }
+  }
+
+  require every varied, _ in listing.variants {
+    if varies_here(listing, this, varied, path) {
+      any winner in rules.winners { winner.path == varied }
+    }
+  }
+
+  require every winner in rules.winners {
+    listing.variants.get(winner.path) is some(variants)
+      and machine.choose(variants, this) is :winner(best)
+      and best.name == winner.name
+  }
+
+  claim list_allows(listing, this, path, layer)
 }
 
 pub fn Rules.is_local(self, path: HomePath) -> Bool { @local.any(mark => mark.covers(path)) }
@@ -126,6 +204,19 @@ pub spec fn Rules.belongs_in(self, path: HomePath, layer: Layer) -> Bool {
   match layer {
     :common => every winner in @winners { not path.is_within(winner.path) }
     :variant(name) => any winner in @winners { winner.name == name and @is_nearest(winner, path) }
+  }
+}
+
+pub spec fn Rules.allows(self, path: HomePath, layer: Layer) -> Bool {
+  not any mark in @local { mark.covers(path) }
+    and not @is_released(path)
+    and (not @is_listed(path) or @belongs_in(path, layer))
+}
+
+// Whether all that a link at `cleared` could ever reach is allowed in its layer.
+pub spec fn Rules.permits(self, cleared: Cleared) -> Bool {
+  every path: HomePath {
+    if cleared.reaches(path, cleared.layer) { @allows(path, cleared.layer) }
   }
 }
 
@@ -203,6 +294,8 @@ pub fn Rules.clear(self, path: HomePath, layer: Layer, is_folder: Bool) -> Clear
       if inside.is_within(path) and @is_listed(inside) { @belongs_in(inside, layer) }
     }
   }
+
+  claim if result is some(cleared) { @permits(cleared) }
 
   // Nothing else is refused.
   claim if result is none {
