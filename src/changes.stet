@@ -27,8 +27,28 @@ pub fn carry_out(folders: Site, step: Step) { Editor { site: folders }.carry_out
 pub fn save_list(folders: Site, text: Str) { folders.store.save(list_file.file_name, text) }
 
 fn Editor.carry_out(self, step: Step) {
+  // Only these three can remove or displace a file, and each has a claim on when it does.
+  claim never uses io.Folder.remove_tree except [Editor.discard, Editor.remove_drafts]
+  claim never uses io.Folder.swap except [Editor.replace]
+
+  // Nothing else that's used can remove or overwrite one.
+  claim never uses files except [
+    files.read,
+    io.Folder.remove_tree,
+    io.Folder.swap,
+    io.Folder.rename_new,
+    io.Folder.remove_folder_if_empty,
+    io.Folder.make_folders,
+    io.Folder.sync,
+    io.Folder.sync_tree,
+    io.Folder.is_open_for_writing,
+    Editor.copy_file,
+    Editor.make_link,
+    Editor.set_mode,
+  ]
+
   match step {
-    :sweep(:drafts(drafts)) => @site.top(drafts.area).remove_tree(drafts.at)
+    :sweep(:drafts(folder)) => @remove_drafts(folder, durable: true)
     :sweep(:spares(folder)) => @discard_spares(folder)
     :store(cleared, _) => @store_copy(cleared)
     :close_above(cleared) => @make_layer_folders(cleared)
@@ -50,7 +70,7 @@ fn Editor.store_copy(self, cleared: Cleared) {
   @copy_tree(source, drafts.child(name), cleared.path)
   @site.store.sync_tree(drafts.at)
   @site.store.rename_new(drafts.child(name).at, in_layer(cleared.layer, cleared.path).at)
-  @site.store.remove(drafts.at)
+  @remove_empty(drafts)
 }
 
 // A file may be private only because a folder above it is, so the layer's folders above it are made
@@ -73,12 +93,15 @@ fn Editor.create(self, parts: Parts) {
   path = parts[0].path()
   drafts = @build(parts)
   @site.home.rename_new(drafts.child(path.split_last().1).at, path.relative())
-  @site.home.remove(drafts.at)
+  @remove_empty(drafts)
 }
 
 fn Editor.replace(self, parts: Parts) {
   // Nothing takes a path's place unless it was found to read the same.
-  claim before io.Folder.swap(_, _, _, _) { last Editor.can_replace returned true }
+  claim before io.Folder.swap(_, _, replaced, _) {
+    replaced == parts[0].path().relative()
+      and last Editor.can_replace(path: parts[0].path()) returned true
+  }
 
   path = parts[0].path()
   (parent, name) = path.split_last()
@@ -95,12 +118,20 @@ fn Editor.replace(self, parts: Parts) {
 }
 
 fn Editor.can_replace(self, path: HomePath, draft: Location) -> Bool {
+  claim if succeeds and result {
+    Site.reads_alike(_, in_home(path), draft, path) returned true
+  }
+
   @site.reads_alike(in_home(path), draft, path)
 }
 
 // A file could be saved over the link at any moment, so it's set aside and looked at again before
 // it's removed.
 fn Editor.unlink(self, path: HomePath) {
+  claim before io.Folder.rename_new(_, moved, _, _, _) {
+    moved == path.relative() and last Site.is_dead_link(_, path) returned true
+  }
+
   if not @site.is_dead_link(path) { fail Refusal.changed(in_home(path)) }
 
   (parent, name) = path.split_last()
@@ -123,6 +154,14 @@ fn Editor.build(self, parts: Parts) -> Location {
 }
 
 fn Editor.make_part(self, part: Part, at: Location) {
+  // A link leads where its permission says, and isn't made until what's there has been synced.
+  claim before Editor.make_link(_, target, _) {
+    if part is :link(cleared) {
+      target == @site.link_target(cleared.layer, cleared.path)
+        and Editor.make_durable(_, in_layer(cleared.layer, cleared.path)) returned _
+    }
+  }
+
   match part {
     :link(cleared) => {
       @make_durable(in_layer(cleared.layer, cleared.path))
@@ -137,15 +176,17 @@ fn Editor.make_part(self, part: Part, at: Location) {
 fn Editor.discard_spares(self, folder: HomePath) {
   spares = in_home(folder).child(spare_name)
   for name in @site.names(spares) { @discard(spares.child(name), folder.child(name)) }
-  @site.home.remove(spares.at)
+  @remove_empty(spares)
 }
 
 // Removes a copy of what `path` reads.
 fn Editor.discard(self, spare: Location, path: HomePath) {
   // Nothing is removed unless its bytes were found somewhere else.
   claim before io.Folder.remove_tree(_, removed, _) {
-    removed == spare.at and last Editor.can_discard(spare: spare) returned true
+    removed == spare.at and last Editor.can_discard(_, spare, path) returned true
   }
+
+  claim before io.Folder.remove_tree(_, _, _) { Editor.make_durable(_, in_home(path)) returned _ }
 
   @make_durable(in_home(path))
   @check_closed(spare)
@@ -155,14 +196,26 @@ fn Editor.discard(self, spare: Location, path: HomePath) {
 }
 
 fn Editor.can_discard(self, spare: Location, path: HomePath) -> Bool {
+  claim if succeeds and result { Site.is_spare(_, spare, in_home(path), path) returned true }
+
   @site.is_spare(spare, in_home(path), path)
 }
 
 fn Editor.new_draft_folder(self, parent: Location) -> Location {
+  @remove_drafts(parent, durable: false)
   drafts = parent.child(draft_name)
-  @site.top(drafts.area).remove_tree(drafts.at, durable: false)
   @make_folder(drafts, 0o700)
   drafts
+}
+
+fn Editor.remove_drafts(self, parent: Location, durable: Bool) {
+  claim before io.Folder.remove_tree(_, removed, _) { removed == parent.child(draft_name).at }
+
+  @site.top(parent.area).remove_tree(parent.child(draft_name).at, durable)
+}
+
+fn Editor.remove_empty(self, folder: Location) {
+  if not @site.top(folder.area).remove_folder_if_empty(folder.at) { fail Refusal.changed(folder) }
 }
 
 fn Editor.copy_tree(self, source: Location, to: Location, path: HomePath) {

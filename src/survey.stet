@@ -20,7 +20,7 @@ pub data Node {
 // A copy of something local in the managed folder. It's redundant if the home reads the same.
 pub data Stray { path: HomePath, layer: Layer, is_redundant: Bool }
 
-// What an interrupted run left behind. The folder of spares is named by the folder that it's in.
+// What an interrupted run left behind. Each is named by the folder that it's in.
 pub type Leftover = drafts(Location) | spares(HomePath)
 
 pub data Survey {
@@ -144,8 +144,7 @@ fn Surveyor.find_links_to_strays(edit self) {
 }
 
 fn Surveyor.find_drafts(edit self, folder: Location) {
-  drafts = folder.child(draft_name)
-  if @site.item(drafts) is not none { @found.leftovers.push(:drafts(drafts)) }
+  if @site.item(folder.child(draft_name)) is not none { @found.leftovers.push(:drafts(folder)) }
 }
 
 fn Surveyor.find_spares(edit self, folder: HomePath) {
