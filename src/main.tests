@@ -430,6 +430,34 @@ test "another version of a local file is pointed out, and not removed or linked"
   })
 }
 
+test "a link to a local file's managed copy stops the plan only if this machine reads it"
+    with scenarios {
+  target = each("../a", "/home/settings/common/a")
+  with_home(() => {
+    lay_out(["a = 1", "settings/common/a = 1", "settings/common/app/link -> {target}"])
+    write_list("local a")
+    expect run_command("plan") == printed("remove  ~/a from common, since it's local")
+    lay_out(["app -> /home/settings/common/app"])
+    expect run_command("plan") == refusal(
+      1,
+      "~/app/link is a symbolic link to the managed copy of something local, so change it first",
+    )
+  })
+}
+
+test "a managed folder inside a released one isn't searched as part of the home" with scenarios {
+  with_home(() => {
+    lay_out([
+      ".config/a = 1",
+      ".config/dots/adopt.list = adopt .config",
+      ".config/dots/.adopt-spare/b = 2",
+    ])
+    succeed("apply --store /home/.config/dots")
+    succeed("release .config --store /home/.config/dots")
+    expect on_disk()[..2] == [".config/a = 1", ".config/dots/.adopt-spare/b = 2"]
+  })
+}
+
 // Each kind of change: a list that has been applied, the next list, and the command that's run
 // then.
 table Change | first: Str                 | second: Str                              | command: Str {
@@ -474,6 +502,31 @@ test "whatever fails, the bytes stay the same and another run finishes the work"
     expect_finished()
     if change is :release { expect on_disk().has("app/sub/token = 2") }
     if change is :split { expect not io.exists("/home/settings/common/app/sub/token") }
+  })
+}
+
+test "drafts are swept up even where there's nothing else to do" with scenarios {
+  with_home(() => {
+    lay_out(["app/.adopt-draft/a = 1", "app/cache = 2", "settings/.adopt-draft/a = 1"])
+    write_list("adopt app\nlocal app/cache")
+    succeed("apply")
+    expect on_disk() == ["app/cache = 2"]
+  })
+}
+
+test "whatever fails on a new machine, a setting is whole or absent until the next run"
+    with scenarios {
+  with_home(() => {
+    lay_out(["settings/common/app/a = 1", "settings/common/app/sub/token = 2"])
+    write_list("adopt app\nlocal app/sub/cache")
+    _ = simulate(() => run_command("apply"))
+    if io.exists("/home/app") { expect_the_same_bytes() }
+
+    succeed("apply")
+    scenarios.power_loss()
+    succeed("apply")
+    expect_the_same_bytes()
+    expect_finished()
   })
 }
 

@@ -1,5 +1,5 @@
 import system { FakeDisk }
-import ./helpers { at, site_with }
+import ./helpers { at, home_file, site_with }
 
 with Fs, Disk, FileInfo, FileControl = FakeDisk.new()
 
@@ -39,4 +39,30 @@ test "a folder reads alike from one that has more, but not from one that has les
   app = at("app")
   expect site.reads_alike(in_home(app), in_layer(:common, app), app)
   expect not site.reads_alike(in_layer(:common, app), in_home(app), app)
+}
+
+test "an empty folder doesn't read alike from a file, or from nothing" {
+  site = site_with(["a/", "b/", "settings/common/a = 1"])
+  path = at(each("a", "b"))
+  expect not site.reads_alike(in_home(path), in_layer(:common, path), path)
+}
+
+test "a link is spare only if the same link is kept, and a pipe never is" {
+  site = site_with([
+    "same -> x",
+    "settings/common/same -> x",
+    "other -> x",
+    "settings/common/other -> y",
+  ])
+  for path in ["pipe", "settings/common/pipe"] { file_details.make_pipe(home_file(path), 0o600) }
+  path = at(each("same", "other", "pipe"))
+  expect site.is_spare(in_home(path), in_layer(:common, path), path) == (path == at("same"))
+}
+
+test "the search for traces leaves out the managed folder" {
+  site = site_with(["config/dots/.adopt-spare/"])
+  expect site.has_traces_below(at("config"))
+  expect not Site { ..site, store_path: "/home/config/dots" }.has_traces_below(
+    at(each("config", "config/dots"))
+  )
 }
