@@ -21,6 +21,7 @@
 - A tie anywhere in the list stops `plan` and `apply`. It doesn't stop `release`, which uses no variants.
 - Host names are compared without case, as far as their first dot. Paths are compared exactly as they're spelled, even on a disk that ignores case.
 - A path given to `release` is absolute or is taken from the home folder, and not from the current one. One with a line break is refused.
+- A release in a folder that has just been marked local restores the path that's named, with any folder link that it's behind. The rest waits for `apply`.
 - Deleting a line leaves its links as they are. `release` still restores them.
 - Listing a path that's local, or inside something local, is a mistake in the list. The managed folder itself is always local.
 - A `local` pattern that would match less than it seems to is refused: a bare `*.pem`, one with `[`, `{` or `\`, or `**` anywhere but just before the last name.

@@ -26,7 +26,7 @@ table Flavor | conditions: Str      | count: Int | is_for_desk_only: Bool {
 
 type Line = adopt(Place) | local(Place) | variant(Place, Flavor)
 
-// Each is followed by an `apply`. On a new machine, the home has nothing but the managed folder.
+// On a new machine, the home has nothing but the managed folder.
 type Event =
   | toggle(Line)
   | write(Place, Bool)
@@ -315,15 +315,20 @@ fn World.play(edit self, event: Event, folders: Site) {
   }
 
   @save_list()
-  @check_apply(folders)
 }
 
-fn play_all(events: [Event]) {
+// Each round of events is followed by an `apply`.
+fn play_rounds(rounds: [List<Event>]) {
   folders = site_with(["app/a = a", "app/sub/b = b", "app/sub/c = c", "alone = d"])
   var world = World {}
   world.save_list()
-  for event in events { world.play(event, folders) }
+  for round in rounds {
+    for event in round { world.play(event, folders) }
+    world.check_apply(folders)
+  }
 }
+
+fn play_all(events: [Event]) { play_rounds(events.map(event => List.filled(1, event))) }
 
 test "any history keeps the rules" (events: List<Event>) { play_all(events) }
 
@@ -332,6 +337,24 @@ const split_on_both: List<Event> = [:toggle(:local(:c)), :switch_machine(:exact)
 
 test "any history keeps the rules once two machines share a split folder" (events: List<Event>) {
   play_all(split_on_both + events)
+}
+
+test "any history keeps the rules when several things happen between runs" (
+  rounds: List<List<Event>>,
+) {
+  play_rounds(rounds)
+}
+
+test "any path can be released before an edit to the list has been applied" {
+  start = each(List<Event>(), [Event.toggle(:local(:c))], [Event.release(:b)])
+  place = each(Place.all)
+  line = each(Line.adopt(place), Line.local(place), Line.variant(place, :desk))
+  play_rounds([start, [:toggle(line), :release(each(Place.all))]])
+}
+
+test "a split folder can move to another layer as it's joined" {
+  line = each(Line.local(:c), Line.variant(:b, :desk))
+  play_rounds([[:toggle(line)], [:toggle(line), :toggle(:variant(each(Place.app, :sub), :linux))]])
 }
 
 test "a machine catches up with any one change that was made on the other" {

@@ -706,6 +706,20 @@ test "a release that splits a folder doesn't link what's local in it" with scena
   })
 }
 
+test "a release in a folder that has just been marked local leaves the rest of it to apply"
+    with scenarios {
+  with_home(() => {
+    lay_out(["app/a = 1", "app/b = 2"])
+    write_list("adopt app/a\nadopt app/b")
+    succeed("apply")
+    write_list("local app")
+    expect run_command("release app/a") == printed("restore ~/app/a")
+    expect on_disk()[..2] == ["app/a = 1", "app/b -> /home/settings/common/app/b"]
+    succeed("apply")
+    expect on_disk() == ["app/a = 1", "app/b = 2", "settings/common/"]
+  })
+}
+
 test "a mistyped path releases nothing" with scenarios {
   with_home(() => {
     lay_out(["app/a = 1", "other = 2"])

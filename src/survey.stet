@@ -119,6 +119,10 @@ fn Surveyor.look(self, parent: Node, path: HomePath, layers: [Layer]) -> Node {
 }
 
 fn Surveyor.find_strays(edit self, node: Node, layers: [Layer]) {
+  // If only part of a local folder is surveyed, links in the rest may still need its managed copy.
+  is_surveyed_whole = node.link is not none or @within.any(top => node.path.is_within(top))
+  if not is_surveyed_whole { return }
+
   for layer in layers {
     location = in_layer(layer, node.path)
     if @site.item(location) is none { continue }
