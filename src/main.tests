@@ -144,6 +144,32 @@ test "the managed folder is never moved into itself" with scenarios {
   })
 }
 
+test "a home or a managed folder that's reached through a link is known by its real path"
+    with scenarios {
+  released = each("/alias/config/a", "/home/config/a")
+  scenarios.run(main, autostart: false, settings: ["HOME=/alias"], () => {
+    lay_out(["config/a = 1", "config/dots/adopt.list = adopt config"])
+    file_details.make_symlink("/home", "/alias")
+    succeed("apply --store /alias/config/dots")
+    expect on_disk()
+      == ["config/a -> /home/config/dots/common/config/a", "config/dots/common/config/a = 1"]
+    succeed("release {released} --store /home/config/dots")
+    expect on_disk() == ["config/a = 1", "config/dots/common/config/a = 1"]
+  })
+}
+
+test "a file's name can't add a line to the plan" with scenarios {
+  with_home(() => {
+    lay_out(["app/token\nmove = 1"])
+    write_list("adopt app\nlocal app/token*")
+    expect run_command("plan").stdout.lines() == [
+      "note    ~/app is split, to leave room for local files",
+      `note    ~/app/token\x0amove stays local`,
+      "Nothing to do.",
+    ]
+  })
+}
+
 test "every copy that differs from the managed one is reported" with scenarios {
   with_home(() => {
     lay_out(["a = mine", "settings/common/a = theirs", "b/c/", "settings/common/b/c = 1"])
@@ -445,6 +471,19 @@ test "a link to a local file's managed copy stops the plan only if this machine 
   })
 }
 
+test "a link to a name that only begins like a local file's doesn't stop the plan" with scenarios {
+  with_home(() => {
+    lay_out([
+      "a = 1",
+      "app -> /home/settings/common/app",
+      "settings/common/a = 1",
+      "settings/common/app/link -> ../ab",
+    ])
+    write_list("local a")
+    expect run_command("plan") == printed("remove  ~/a from common, since it's local")
+  })
+}
+
 test "a managed folder inside a released one isn't searched as part of the home" with scenarios {
   with_home(() => {
     lay_out([
@@ -573,6 +612,30 @@ test "an application that saves during a change never loses what it saved" with 
   })
 }
 
+test "a file that's rewritten in place as it's adopted is never lost or stored half old"
+    with scenarios {
+  operation = each(1..=300)
+  (older, newer) = ("o".repeat(300_000), "n".repeat(300_000))  // Each takes several reads.
+  with_home(() => {
+    lay_out(["a = {older}"])
+    write_list("adopt a")
+    (_, saved) = sim.pause_at_file_operation(
+      operation,
+      1m,
+      () => run_command("apply"),
+      _ => io.open_to_write("/home/a").write_at(0, newer),
+    )
+
+    if operation == 300 { expect saved is none }  // So no operation was left out.
+    if saved is not none {
+      files = on_disk().filter(thing => not thing.contains(".adopt-draft"))
+      versions = files.filter_map(file => file.cut_text(" = ").1)
+      expect versions.has(newer)
+      expect versions.all(version => version == older or version == newer)
+    }
+  })
+}
+
 fn prepare_dead_link() {
   lay_out(["app/sub/token -> /home/settings/common/app/sub/token"])
   write_list("local app")
@@ -673,6 +736,16 @@ test "a release changes nothing else, and works despite a tie or a deleted line"
   })
 }
 
+test "a listed path that isn't linked yet can be released, and is then left alone" with scenarios {
+  with_home(() => {
+    lay_out(["app/a = 1"])
+    write_list(each("adopt app", "variant app work os=linux"))
+    succeed("release app/a")
+    succeed("apply")
+    expect on_disk() == ["app/a = 1"]
+  })
+}
+
 test "a folder named ~ isn't taken for the home by a release" with scenarios {
   with_home(() => {
     lay_out(["a = 1", "~/a = 2"])
@@ -741,6 +814,16 @@ test "a read-only folder inside a setting is adopted, and leaves nothing behind"
     write_list("adopt app")
     succeed("apply")
     expect on_disk() == ["app -> /home/settings/common/app", "settings/common/app/frozen/a = 1"]
+  })
+}
+
+test "a setting below a read-only folder is adopted" with scenarios {
+  with_home(() => {
+    lay_out(["frozen/app/a = 1"])
+    file_details.chmod(home_file("frozen"), 0o550)
+    write_list("adopt frozen/app/a")
+    succeed("apply")
+    expect mode_of("frozen") == 0o550 and mode_of("settings/common/frozen") == 0o750
   })
 }
 
