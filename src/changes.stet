@@ -61,6 +61,11 @@ fn Editor.carry_out(self, step: Step) {
 }
 
 fn Editor.store_copy(self, cleared: Cleared) {
+  // A copy goes where its permission says, and only once it has been synced.
+  claim before io.Folder.rename_new(_, _, to, _, _) {
+    to == in_layer(cleared.layer, cleared.path).at and io.Folder.sync_tree returned _
+  }
+
   name = cleared.path.split_last().1
   source = @site.locate(cleared.path)
   if @site.item(source) is none { fail Refusal.changed(in_home(cleared.path)) }

@@ -104,6 +104,9 @@ fn checked_plan(folders: Site, in_force: Rules, within: [HomePath]) -> Plan {
     every step in result.steps { step.is_permitted(in_force) }
   }
 
+  // Any obstacle stops the plan.
+  claim if succeeds { last obstacles.find returned reasons and reasons.is_empty() }
+
   surveyed = survey.take_survey(folders, in_force, within)
   planned = plan.make(surveyed, in_force)
   found = obstacles.find(surveyed, planned, in_force, folders.store_path)
