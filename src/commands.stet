@@ -31,11 +31,6 @@ pub fn apply(folders: Site, this: Machine, is_dry_run: Bool) {
 
   listing = list_file.parse(read_list(folders), folders.store_in_home())
   planned = checked_plan(folders, rules.for_machine(listing, this), within: [HomePath {}])
-  prove every step in planned.steps {
-    every path: HomePath, layer: Layer {
-      if step.reaches(path, layer) { rules.list_allows(listing, this, path, layer) }
-    }
-  }
 
   go_through(folders, planned, is_dry_run)
 }

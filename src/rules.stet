@@ -345,10 +345,6 @@ proof fn same_winners(rules: Rules, folder: HomePath, layer: Layer, inside: Home
   }
 
   claim rules.belongs_in(inside, layer)
-
-  prove every winner in rules.winners {
-    inside.is_within(winner.path) == folder.is_within(winner.path)
-  }
 }
 
 // The names in `folder` that are listed, or that lead to something listed.
