@@ -4,7 +4,7 @@
 - **What makes a variant more specific?** The one with more conditions is taken to be. So `host=desk` and `os=linux` tie on a Linux machine named desk, and the plan stops, where some people would expect the host to win.
 - **What if the winning copy differs from what the machine has?** "The variant wins" and "the same bytes afterward" then disagree. The bytes are put first: the plan stops and names both copies, and she deletes the one that she doesn't want.
 - **Does releasing a setting remove its managed copy?** It doesn't, since her other machines may still be linked to it.
-- **Should the whole home be searched for dead links?** It isn't, since every run would then take as long as the home is large. They're found in adopted, local and released folders, in folders that a layer has, and on the way to a path that one of those lines names. So one is missed if both its line and its folder in the layer have been deleted. A `release` line for its path makes `apply` find it.
+- **Should the whole home be searched for dead links?** It isn't, since every run would then take as long as the home is large. They're found in adopted, local and released folders, in folders that a layer has, and on the way to a path that one of those lines names, as far as any `**` in it. So one is missed if both its line and its folder in the layer have been deleted. A `release` line for its path makes `apply` find it.
 
 ## Rules that must always hold
 1. Every path that I adopt reads the same bytes afterward as before, even if the command is killed or the power fails halfway.
