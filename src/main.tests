@@ -850,3 +850,12 @@ test "a pipe behind a link stops the folder from being split" with scenarios {
     )
   })
 }
+
+test "a local line that begins with a shell's variable is refused" with scenarios {
+  with_home(() => {
+    lay_out(["gh/token = 1"])
+    write_list("adopt gh\nlocal $HOME/gh/token")
+    expect run_command("apply").exit_code == 2
+    expect on_disk() == ["gh/token = 1"]
+  })
+}
