@@ -71,3 +71,11 @@ test "a release line can name what a shell or the list would take for something 
   name = each("~", "#a", "it's", "a b", "*", "a\r", `a\`, "host=x", "\u{feff}")
   expect_release_reads_back(each([Text(name)], [Text(name), "a"], ["a", Text(name)]))
 }
+
+test "however a shell would spell a local path, its line covers that path or is refused" {
+  start = each("", "./", "/home/anna/", "~/", "~anna/", "~+/", "$HOME/", `${HOME}/`, "`pwd`/")
+  folder = each("app", "$APP", "a$REST", "$(name)", "`name`", "a*", "[a]pp", `{app,b}`, "x/../app")
+  quote = each("", "\"")
+  listing = parse("local {quote}{start}{folder}/token{quote}") catch BadLine(_) { return }
+  expect listing.local.any(mark => mark.covers(at("app/token")))
+}
