@@ -24,7 +24,7 @@
 - A release in a folder that has just been marked local restores the path that's named, with any folder link that it's behind. The rest waits for `apply`.
 - Deleting a line leaves its links as they are. `release` still restores them.
 - Listing a path that's local, or inside something local, is a mistake in the list. The managed folder itself is always local.
-- A `local` pattern that would match less than it seems to is refused: a bare `*.pem`, one with `[`, `{` or `\`, or `**` anywhere but just before the last name.
+- A `local` pattern that would match less than it seems to is refused: a bare `*.pem`, one that a shell would expand (with `[`, `{`, `\`, `$`, a backquote or `~user`), or `**` anywhere but just before the last name.
 - A local file's managed copy is removed only if the home has the same bytes. Any other version gets a note. Run `apply` on each machine before that removal is synced to it, or it loses the file.
 - Symbolic links, sockets, pipes and mount points aren't adopted, and a folder that holds one is split. One that appears later in a linked folder doesn't split it.
 - The plan stops if the list goes through a symbolic link that isn't ours, if a step would break or redirect one that's in the managed folder, or if a socket or a pipe would have to be moved home.

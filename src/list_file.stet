@@ -95,9 +95,7 @@ fn parse_path(text: Str) -> HomePath {
 
 fn parse_mark(text: Str) -> Mark {
   path = parse_path(text)
-  marks.pattern(path, text.trim_suffix("/").has('/')) catch problem {
-    fail Mistake { message: problem.message }
-  }
+  marks.pattern(path, text) catch problem { fail Mistake { message: problem.message } }
 }
 
 fn parse_conditions(words: [Text]) -> Conditions {

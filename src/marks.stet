@@ -12,6 +12,7 @@ pub data Mark { leading: List<NamePattern>, at_any_depth: NamePattern? = none }
 // could let a secret be adopted.
 pub table PatternProblem | message: Str {
   unsupported_syntax     | "only *, ? and ** are wildcards, so write ? in place of [, \{ or \\"
+  shell_expansion        | "only ~/ is expanded, so spell the path out, and write ? for a $, ` or ~ in a name"
   misplaced_stars        | "** has to come just before the last name, as in .config/app/**/*.token"
   no_folder              | "say where to look: begin with ~/ for the home folder, or **/ for every folder"
 }
@@ -26,6 +27,7 @@ fn NamePattern.matches(self, name: Str) -> Bool {
 fn name_pattern(name: Str) -> NamePattern {
   if name.contains("**") { fail PatternProblem.misplaced_stars }
   if name.has('[') or name.has('{') or name.has('\\') { fail PatternProblem.unsupported_syntax }
+  if name.has('$') or name.has('`') { fail PatternProblem.shell_expansion }
   if name.has('*') or name.has('?') { :wildcard(name) } else { :exact(name) }
 }
 
@@ -35,8 +37,12 @@ pub fn exactly(path: HomePath) -> Mark {
   Mark { leading: path.names.map(name => :exact(name)) }
 }
 
-// Takes the names in `path` as patterns. `has_folder` says whether it was written with a slash.
-pub fn pattern(path: HomePath, has_folder: Bool) -> Mark {
+// Takes the names in `path` as patterns. `written` is the text that it was read from.
+pub fn pattern(path: HomePath, written: Str) -> Mark {
+  if written.starts_with("~") and not written.starts_with("~/") {
+    fail PatternProblem.shell_expansion
+  }
+
   names = path.names
   if names.size >= 2 and names[names.size - 2] == "**" {
     return Mark {
@@ -46,6 +52,7 @@ pub fn pattern(path: HomePath, has_folder: Bool) -> Mark {
   }
 
   leading = names.map(name => name_pattern(name))
+  has_folder = written.trim_suffix("/").has('/')
   if not has_folder and leading is [:wildcard(_)] { fail PatternProblem.no_folder }
   Mark { leading }
 }

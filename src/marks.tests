@@ -1,6 +1,6 @@
 import ./helpers { at }
 
-fn mark(text: Str) -> Mark { pattern(at(text), text.has('/')) }
+fn mark(text: Str) -> Mark { pattern(at(text), text) }
 
 test "a mark covers its path and all below it, and touches the folders above" {
   cache = mark(".config/app/cache")
