@@ -859,3 +859,18 @@ test "a local line that begins with a shell's variable is refused" with scenario
     expect on_disk() == ["gh/token = 1"]
   })
 }
+
+test "a local file that's a link to an adopted one stops the plan" with scenarios {
+  line = each("local", "adopt")
+  with_home(() => {
+    lay_out(["gh/hosts.yml -> work.yml", "gh/work.yml = token"])
+    write_list("adopt gh\nlocal gh/hosts.yml")
+    expect run_command("apply") == refusal(
+      1,
+      "~/gh/hosts.yml is local but leads to ~/gh/work.yml, so give that a local or an adopt line",
+    )
+    write_list("adopt gh\nlocal gh/hosts.yml\n{line} gh/work.yml")
+    succeed("apply")
+    expect on_disk().has("gh/work.yml = token") == (line == "local")
+  })
+}
