@@ -396,3 +396,52 @@ test "a local file isn't taken from under a link that's in the managed folder" {
     :toggle(:local(:a)),
   ])
 }
+
+// Every way to spell a path with up to `depth` more names, following links as the disk does.
+fn spellings(folder: HomePath, depth: Int) -> List<HomePath> {
+  here = home_file(folder.relative())
+  if depth == 0 or io.stat(here)?.kind is not some(:folder) { return [] }
+  names = io.list_names(here).filter(name => name != "settings")
+  names.flat_map(name => [folder.child(name)] + spellings(folder.child(name), depth - 1))
+}
+
+// Runs `apply`, and returns false if the plan stopped, which has to leave the disk as it was.
+fn applies(list: Str, folders: Site) -> Bool {
+  io.save("/home/settings/adopt.list", list)
+  before = on_disk()
+  apply(folders, World {}.machine(), is_dry_run: false) catch Stopped(_) {
+    expect on_disk() == before
+    return false
+  }
+
+  true
+}
+
+test "no path that a local line names leads into the managed folder, whatever links are on the way" {
+  link = each("app/link", "other/link")
+  target = each("../app/a", "/home/app/sub", "../hop", "../hop/b", "../other/c", "gone", ".")
+  pattern = each(Text(link), "{link}/b", "*/link", "*/*/b", "*/l*/?", "other/**/b", "**/link")
+  extra = each("", "local other", "release other", "local app/sub")
+  folders = site_with(["app/a = 1", "app/sub/b = 2", "other/c = 3", "hop -> app/sub"])
+  lay_out(["{link} -> {target}"])
+  list = "local {pattern}\nadopt app\n{extra}"
+  marks = list_file.parse(list).local
+  named = spellings(HomePath {}, 4).filter(path => {
+    marks[0].covers(path) and not marks[0].covers(path.split_last().0)
+  })
+
+  leads_to_a_setting = named.any(path => {
+    real_path(path.relative())?.strip_prefix("/home/app/") is some(below)
+      and not marks.any(mark => mark.covers(at("app/{below}")))
+  })
+
+  if applies(list, folders) {
+    for path in named {
+      expect not (real_path(path.relative()) else "").starts_with("/home/settings/common/app/")
+    }
+  } else {
+    // A file that isn't there yet counts too.
+    could_lead_to_one = pattern == "{link}/b" or (target == "." and pattern == "*/*/b")
+    expect leads_to_a_setting or could_lead_to_one
+  }
+}
