@@ -420,10 +420,19 @@ fn applies(list: Str, folders: Site) -> Bool {
 test "no path that a local line names leads into the managed folder, whatever links are on the way" {
   link = each("app/link", "other/link")
   target = each("../app/a", "/home/app/sub", "../hop", "../hop/b", "../other/c", "gone", ".")
-  pattern = each(Text(link), "{link}/b", "*/link", "*/*/b", "*/l*/?", "other/**/b", "**/link")
+  pattern =
+    each(Text(link), "{link}/b", "*/link", "o*/link", "*/*/b", "*/l*/?", "other/**/b", "**/link")
+  if (pattern, link) == ("**/link", "other/link") { return }  // The whole home isn't searched.
+
   extra = each("", "local other", "release other", "local app/sub")
   folders = site_with(["app/a = 1", "app/sub/b = 2", "other/c = 3", "hop -> app/sub"])
   lay_out(["{link} -> {target}"])
+
+  // A mark also stands for files that aren't there yet, so all that it could name are made.
+  for path in ["app/b", "app/link", "app/sub/link"] {
+    if not is_link(path) { lay_out(["{path} = 4"]) }
+  }
+
   list = "local {pattern}\nadopt app\n{extra}"
   marks = list_file.parse(list).local
   named = spellings(HomePath {}, 4).filter(path => {
@@ -440,8 +449,6 @@ test "no path that a local line names leads into the managed folder, whatever li
       expect not (real_path(path.relative()) else "").starts_with("/home/settings/common/app/")
     }
   } else {
-    // A file that isn't there yet counts too.
-    could_lead_to_one = pattern == "{link}/b" or (target == "." and pattern == "*/*/b")
-    expect leads_to_a_setting or could_lead_to_one
+    expect leads_to_a_setting or pattern == "{link}/b"  // A line can't spell a way through a link.
   }
 }

@@ -38,6 +38,7 @@ pub fn site_with(things: [Str]) -> Site {
     store: io.Folder.open_to_edit("/home/settings"),
     home_path: "/home",
     store_path: "/home/settings",
+    given_home: "/home",
   }
 }
 

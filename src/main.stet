@@ -76,6 +76,7 @@ fn open_site(options: Options) -> Site {
     store: io.Folder.open_to_edit(store_folder),
     home_path: io.real_path(home_folder),
     store_path: io.real_path(store_folder),
+    given_home: "{Env.get("HOME") else ""}".trim_suffix("/"),
   }
 }
 
@@ -87,7 +88,7 @@ fn setting_path(text: Str, folders: Site) -> HomePath {
     }
   }
 
-  homes = ["{Env.get("HOME") else ""}", folders.home_path]
+  homes = [folders.given_home, folders.home_path]
   relative = homes.filter_map(home => text.strip_prefix("{home.trim_suffix("/")}/")).first()
   home_path.parse(if relative is some(below) { "~/{below}" } else { Text(text) })
     else fail CannotStart { message: "\"{text}\" isn't a path below the home folder" }

@@ -874,3 +874,14 @@ test "a local file that's a link to an adopted one stops the plan" with scenario
     expect on_disk().has("gh/work.yml = token") == (line == "local")
   })
 }
+
+test "a local link is followed through the home's other name, and a lock or a loop is passed over"
+    with scenarios {
+  (target, exit_code) = each(("/alias/app/a", 1), ("desk:+4242", 0), ("lock", 0), ("/etc/hosts", 0))
+  scenarios.run(main, autostart: false, settings: ["HOME=/alias"], () => {
+    lay_out(["app/a = 1", "app/lock -> {target}"])
+    file_details.make_symlink("/home", "/alias")
+    write_list("adopt app\nlocal app/lock")
+    expect run_command("plan").exit_code == exit_code
+  })
+}

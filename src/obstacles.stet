@@ -1,6 +1,7 @@
 // Finds what would make a plan change the bytes that a path reads, or miss what she asked for.
 import ./home_path { HomePath }
 import ./plan { Plan }
+import ./routes { Alias }
 import ./rules { Rules }
 import ./site { Location, in_layer }
 import ./survey { Node, Survey }
@@ -10,6 +11,7 @@ pub type Obstacle =
   | not_adoptable(HomePath)      // It's listed, but it's a symbolic link or a special file.
   | not_a_folder(HomePath)       // Something below it is listed.
   | mark_behind_link(HomePath)   // A local mark would miss the real path of what it names.
+  | local_by_link(Alias)         // What a local path leads to would be adopted.
   | special_in_store(Location)   // It would have to be copied home.
   | link_would_change(HomePath)  // A symbolic link would lead elsewhere once it's in the home.
   | link_would_break(HomePath)   // A symbolic link leads to the managed copy of something local.
@@ -18,6 +20,10 @@ pub type Obstacle =
 pub fn find(survey: Survey, plan: Plan, rules: Rules, store_path: Str) -> List<Obstacle> {
   var found = survey.only_copies.map(location => Obstacle.only_copy(location))
   find_below(survey.top, rules, edit found)
+  for alias in survey.aliases {
+    is_reported = found.any(other => other is :mark_behind_link(link) and alias.path.is_below(link))
+    if not is_reported { found.push_unique(:local_by_link(alias)) }
+  }
 
   var coming_home = Set<HomePath>()
   for step in plan.steps {

@@ -7,8 +7,15 @@ import system
 import ./home_path { HomePath, spare_name }
 import ./rules { Layer }
 
-// The paths are absolute, and have no links in them. Every link of ours begins with `store_path`.
-pub data Site { home: io.Folder, store: io.Folder, home_path: Text, store_path: Text }
+// `home_path` and `store_path` are absolute, and have no links in them. Every link of ours begins
+// with `store_path`.
+pub data Site {
+  home: io.Folder,
+  store: io.Folder,
+  home_path: Text,
+  store_path: Text,
+  given_home: Text,  // as HOME spells it, which may be through a link, with no slash at the end
+}
 
 pub type Area = home | store
 
@@ -63,6 +70,25 @@ pub fn Site.top(self, area: Area) -> read io.Folder {
 pub fn Site.store_in_home(self) -> HomePath? {
   below = try @store_path.strip_prefix("{@home_path.trim_suffix("/")}/")
   home_path.parse("~/{below}")
+}
+
+// Where an absolute path is, if it's below the managed folder or the home.
+pub fn Site.location_of(self, absolute: Str) -> Location? {
+  if absolute.strip_prefix("{@store_path}/") is some(at) { return Location { area: :store, at } }
+  Location { area: :home, at: try absolute.strip_prefix("{@home_path.trim_suffix("/")}/") }
+}
+
+// The path in the home that an absolute one is, or is the managed copy of.
+pub fn Site.path_of(self, absolute: Str) -> HomePath? {
+  if absolute == @home_path.trim_suffix("/") { return HomePath {} }
+  location = try @location_of(absolute)
+  names = location.at.split('/').map(name => Text(name))
+  if location.area is :home { return HomePath { names } }
+  match names {
+    ["common", ..] => HomePath { names: copy names[1..] }
+    ["variants", _, ..] => HomePath { names: copy names[2..] }
+    else => none
+  }
 }
 
 // Describes a link itself. Returns none if nothing is there.

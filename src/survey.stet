@@ -1,5 +1,6 @@
 // Collects the facts that a plan needs, so that planning doesn't have to touch the disk.
 import ./home_path { HomePath, draft_name, spare_name }
+import ./routes { Alias }
 import ./rules { Layer, Role, Rules }
 import ./site { Item, Location, Mode, Site, in_home, in_layer }
 
@@ -27,6 +28,7 @@ pub data Survey {
   top: List<Node> = [],
   strays: List<Stray> = [],
   leftovers: List<Leftover> = [],
+  aliases: List<Alias> = [],
   links_to_strays: List<HomePath> = [],  // symbolic links in the managed folder that are in use
   only_copies: List<Location> = [],      // spares that hold bytes which are nowhere else
 }
@@ -58,7 +60,7 @@ pub fn take_survey(site: Site, rules: Rules, within: [HomePath]) -> Survey {
   top = surveyor.children(home, site.layers())
   surveyor.find_links_to_strays()
   surveyor.find_drafts(Location { area: :store, at: "" })
-  Survey { ..surveyor.found, top }
+  Survey { ..surveyor.found, top, aliases: routes.find_aliases(site, rules) }
 }
 
 // `layers` are those that have `parent` as a folder.

@@ -3,6 +3,7 @@ import ./changes { Refusal }
 import ./home_path { HomePath, spare_name }
 import ./obstacles { Obstacle }
 import ./plan { Part, Remark, Step }
+import ./routes { Alias }
 import ./rules { Layer, Tie }
 import ./site { Site }
 
@@ -66,6 +67,8 @@ pub fn obstacle_line(obstacle: Obstacle, folders: Site) -> Text {
     :not_a_folder(path) => "{path.shown()} isn't an ordinary folder, but a path in it is listed"
     :mark_behind_link(path) =>
       "{path.shown()} is a symbolic link, so mark what's local in it by its real path"
+    :local_by_link(Alias { path, real }) =>
+      "{path.shown()} is local but leads to {real.shown()}, so give that a local or an adopt line"
     :special_in_store(location) =>
       "{folders.shown(location)} is a special file that can't be moved home, so remove it first"
     :link_would_break(path) =>
