@@ -885,3 +885,15 @@ test "a local link is followed through the home's other name, and a lock or a lo
     expect run_command("plan").exit_code == exit_code
   })
 }
+
+test "a link in the home that the plan would break stops it" with scenarios {
+  (target, problem) = each(
+    ("../settings/common/app/token", "to the managed copy of something local, so change it first"),
+    ("sub/../token", "whose .. would lead elsewhere afterward, so change it first"),
+  )
+  with_home(() => {
+    lay_out(["app/sub/", "app/token = 1", "settings/common/app/token = 1", "app/link -> {target}"])
+    write_list("adopt app\nlocal app/token")
+    expect run_command("apply") == refusal(1, "~/app/link is a symbolic link {problem}")
+  })
+}
