@@ -452,3 +452,26 @@ test "no path that a local line names leads into the managed folder, whatever li
     expect leads_to_a_setting or pattern == "{link}/b"  // A line can't spell a way through a link.
   }
 }
+
+test "her own link reads the same after any change, however its target is spelled" {
+  lists = [
+    "adopt app",
+    "adopt app\nlocal app/a",
+    "adopt app\nlocal app/sub/c",
+    "adopt app\nlocal app/c",
+    "adopt app\nvariant app/sub linux os=linux",
+    "release app",
+  ]
+  (first, second) = (each(lists), each(lists))
+  (link, up) = each(("app/link", "."), ("app/sub/link", ".."))
+  start = each(Text(up), "/home/app", "/home/settings/common/app", "{up}/../settings/common/app")
+  rest = each("a", "sub/../a", "../hop/../a", "../alone")
+  folders = site_with(["app/a = 1", "app/sub/b = 2", "alone = 3", "hop -> app/sub"])
+  expect applies(first, folders)
+  lay_out(["{link} -> {start}/{rest}"])
+  before = contents(link) else return
+
+  is_plain = rest == "a" and not start.contains("settings")
+  expect applies(second, folders) or not is_plain or link == "app/sub/link"
+  expect contents(link) == before
+}
