@@ -27,7 +27,7 @@
 - A `local` pattern that would match less than it seems to is refused: a bare `*.pem`, one that a shell would expand (with `[`, `{`, `\`, `$`, a backquote or `~user`), or `**` anywhere but just before the last name.
 - A local file's managed copy is removed only if the home has the same bytes. Any other version gets a note. Run `apply` on each machine before that removal is synced to it, or it loses the file.
 - Symbolic links, sockets, pipes and mount points aren't adopted, and a folder that holds one is split. One that appears later in a linked folder doesn't split it.
-- The plan stops if the list goes through a symbolic link that isn't ours, if a step would break or redirect one that's in the managed folder, or if a socket or a pipe would have to be moved home.
+- The plan stops if the list goes through a symbolic link that isn't ours, if a step would break or redirect one, or if a socket or a pipe would have to be moved home. The links that are checked are those in adopted or linked folders, and in the folders on the way to them.
 - The plan stops if a path that a `local` line names leads by symbolic links to something adopted, unless that has an `adopt` or `variant` line of its own. Links that are merely inside a local folder don't count, nor do hard links or links outside the home, and a `**` is followed only toward what's adopted.
 - A link of ours whose managed copy is gone is removed.
 - Local and released folders are searched for such links on each run. Any part of them that can't be read is passed over.

@@ -6,6 +6,7 @@ import ./list_file { Listing }
 import ./machine { Machine }
 import ./obstacles
 import ./plan { Plan }
+import ./routes { Route }
 import ./rules { Layer, Rules }
 import ./site { Site }
 import ./survey
@@ -104,7 +105,17 @@ fn checked_plan(folders: Site, in_force: Rules, within: [HomePath]) -> Plan {
 
   surveyed = survey.take_survey(folders, in_force, within)
   planned = plan.make(surveyed, in_force)
-  found = obstacles.find(surveyed, planned, in_force, folders.store_path)
+
+  // Following her links takes a walk of the whole managed folder, so it's done only if one could
+  // break.
+  could_break = planned.steps.any(step => step is :replace(_) | :evict(_, _))
+  links = if could_break {
+    routes.of_links(folders, surveyed.links)
+  } else {
+    Map<HomePath, Route>()
+  }
+
+  found = obstacles.find(surveyed, links, planned, in_force, folders.store_path)
   if not found.is_empty() {
     fail Stopped { reasons: found.map(obstacle => wording.obstacle_line(obstacle, folders)) }
   }

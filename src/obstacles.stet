@@ -1,7 +1,7 @@
 // Finds what would make a plan change the bytes that a path reads, or miss what she asked for.
 import ./home_path { HomePath }
 import ./plan { Plan }
-import ./routes { Alias }
+import ./routes { Alias, Route }
 import ./rules { Rules }
 import ./site { Location, in_layer }
 import ./survey { Node, Survey }
@@ -15,9 +15,16 @@ pub type Obstacle =
   | special_in_store(Location)   // It would have to be copied home.
   | link_would_change(HomePath)  // A symbolic link would lead elsewhere once it's in the home.
   | link_would_break(HomePath)   // A symbolic link leads to the managed copy of something local.
+  | link_climbs_out(HomePath)    // A link's .. would leave a folder that's somewhere else by then.
   | only_copy(Location)          // An interrupted run set it aside, and it has changed since.
 
-pub fn find(survey: Survey, plan: Plan, rules: Rules, store_path: Str) -> List<Obstacle> {
+pub fn find(
+  survey: Survey,
+  links: Map<HomePath, Route>,
+  plan: Plan,
+  rules: Rules,
+  store_path: Str,
+) -> List<Obstacle> {
   var found = survey.only_copies.map(location => Obstacle.only_copy(location))
   find_below(survey.top, rules, edit found)
   for alias in survey.aliases {
@@ -25,22 +32,37 @@ pub fn find(survey: Survey, plan: Plan, rules: Rules, store_path: Str) -> List<O
     if not is_reported { found.push_unique(:local_by_link(alias)) }
   }
 
-  var coming_home = Set<HomePath>()
+  find_broken_links(links, plan, store_path, edit found)
+  found
+}
+
+fn find_broken_links(
+  links: Map<HomePath, Route>,
+  plan: Plan,
+  store_path: Str,
+  edit found: List<Obstacle>,
+) {
+  var relinked = Set<HomePath>(), evicted = Set<Text>()
   for step in plan.steps {
+    if step is :evict(path, layer) { evicted.add("{store_path}/{in_layer(layer, path).at}") }
     (:create(parts) | :replace(parts)) = step else continue
+    relinked.add(parts[0].path())
     for part in parts {
+      if part is :link(cleared) { relinked.add(cleared.path) }
       :symlink(path, target) = part else continue
-      coming_home.add(path)
       depth = path.names.size - parts[0].path().names.size
       if not can_come_home(target, depth, store_path) { found.push(:link_would_change(path)) }
     }
   }
 
-  for path in survey.links_to_strays {
-    if not coming_home.has(path) { found.push(:link_would_break(path)) }
+  for path, route in links {
+    if found.has(:link_would_change(path)) { continue }
+    if route.passed.any(place => evicted.has(place)) {
+      found.push(:link_would_break(path))
+    } else if route.climbed_from.any(folder => relinked.has(folder)) {
+      found.push(:link_climbs_out(path))
+    }
   }
-
-  found
 }
 
 fn find_below(nodes: [Node], rules: Rules, edit found: List<Obstacle>) {

@@ -11,15 +11,38 @@ pub data Alias { path: HomePath, real: HomePath }
 
 const max_links = 40  // Linux follows no more than this for one path.
 
-// The path that `path` stands for once every link has been followed. Returns none if it leads
-// nowhere, or out of the home.
-fn end_of(site: Site, path: HomePath) -> HomePath? {
+pub data Route {
+  end: HomePath? = none,  // the path that it stands for, if that's in the home
+  climbed_from: List<HomePath> = [],  // the folders that it leaves by a ..
+  passed: List<Text> = [],  // the absolute paths on it, apart from those behind a link of ours
+}
+
+// The routes of the `surveyed` links, and of those that are in any folder that's linked whole.
+pub fn of_links(site: Site, surveyed: [HomePath]) -> Map<HomePath, Route> {
+  var links = Set.of(surveyed), routes = Map<HomePath, Route>()
+  for layer in site.layers() { links.extend(site.links_in(layer, HomePath {})) }
+  for link in links {
+    if route_of(site, link) is some(route) { routes[link] = route }
+  }
+
+  routes
+}
+
+// Follows `path` as the system would. Returns none if it leads nowhere that she can read.
+fn route_of(site: Site, path: HomePath) -> Route? {
+  follow(site, path) catch io.Error { reason: :denied | :missing | :invalid, .. } { none }
+}
+
+fn follow(site: Site, path: HomePath) -> Route? {
   home = site.home_path.trim_suffix("/")
-  var reached = Text(home), ahead = path.names.reversed(), links = 0
+  var route = Route {}, reached = Text(home), ahead = path.names.reversed(), links = 0
+  var landing: Text? = none  // the target of the link of ours that `reached` is behind
   while ahead.pop() is some(name) {
-    next = "{reached}/{name}"
     if name is "" | "." { continue }
+    next = "{reached}/{name}"
     if name == ".." {
+      if site.path_of(reached) is some(folder) { route.climbed_from.push(folder) }
+      if reached == landing { landing = none }
       reached = Text(reached.cut_last('/').0)
     } else if next == site.given_home {
       reached = Text(home)
@@ -27,14 +50,22 @@ fn end_of(site: Site, path: HomePath) -> HomePath? {
         and (try site.item(location)).kind is :link(target) {
       links += 1
       if links > max_links { return none }
-      if target.starts_with("/") { reached = "" }
+      if landing is none { route.passed.push(next) }
+      if target.starts_with("/") {
+        is_ours = site.path_of(next) is some(link) and site.follow(location, link) != location
+        landing = if is_ours { target } else { none }
+        reached = ""
+      }
+
       ahead.append(target.split('/').map(part => Text(part)).reversed())
     } else {
       reached = next
     }
+
+    if landing is none { route.passed.push(reached) }
   }
 
-  site.path_of(reached)
+  Route { ..route, end: site.path_of(reached) }
 }
 
 // Rules compare paths as they're spelled, so a mark doesn't protect what it reaches by a link. A
@@ -78,7 +109,7 @@ fn Search.look(edit self, folder: Alias, location: Location, name: Str) fails io
 
   var real = folder.real.child(name)
   kind = @site.item(location.child(name))?.kind
-  if kind is some(:link(_)) { real = end_of(@site, real) else return }
+  if kind is some(:link(_)) { real = route_of(@site, real)?.end else return }
 
   is_adopted = @rules.role(real) is :adopted(_)
   if @mark.covers(path) {

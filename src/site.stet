@@ -187,24 +187,21 @@ pub fn Site.has_traces_below(self, folder: HomePath) -> Bool {
   is_found
 }
 
-// The symbolic links at or below `path` in a layer, each with the absolute path that it spells.
-pub fn Site.links_in(self, layer: Layer, path: HomePath) -> List<(HomePath, Text)> {
+// The symbolic links at or below `path` in a layer, passing over what's closed or has just gone.
+pub fn Site.links_in(self, layer: Layer, path: HomePath) -> List<HomePath> fails io.Error {
   location = in_layer(layer, path)
   match @item(location)?.kind {
-    some(:folder) => @names(location).flat_map(name => @links_in(layer, path.child(name)))
-    some(:link(target)) => [(path, destination(@link_target(layer, path), target))]
+    some(:folder) => {
+      @names(location).flat_map(name => @links_in(layer, path.child(name))) catch io.Error {
+        reason: :denied | :missing,
+        ..,
+      } {
+        []
+      }
+    }
+    some(:link(_)) => [path]
     some(:file | :special) | none => []
   }
-}
-
-fn destination(link: Str, target: Str) -> Text {
-  start = if target.starts_with("/") { "" } else { link.cut_last('/').0 }
-  var names = List<Text>()
-  for name in "{start}/{target}".split('/') {
-    if name == ".." { _ = names.pop() } else if name is not "" | "." { names.push(name) }
-  }
-
-  "/{names.join("/")}"
 }
 
 pub fn Site.same_bytes(self, a: Location, b: Location) -> Bool {

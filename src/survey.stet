@@ -29,8 +29,8 @@ pub data Survey {
   strays: List<Stray> = [],
   leftovers: List<Leftover> = [],
   aliases: List<Alias> = [],
-  links_to_strays: List<HomePath> = [],  // symbolic links in the managed folder that are in use
-  only_copies: List<Location> = [],      // spares that hold bytes which are nowhere else
+  links: List<HomePath> = [],        // the symbolic links that aren't ours
+  only_copies: List<Location> = [],  // spares that hold bytes which are nowhere else
 }
 
 // The layer that this path should be linked to. One that's no longer listed stays as it is.
@@ -58,7 +58,6 @@ pub fn take_survey(site: Site, rules: Rules, within: [HomePath]) -> Survey {
   var surveyor = Surveyor { site, rules, within }
   home = Node { path: HomePath {}, role: :unlisted, item: site.item(in_home(HomePath {})) }
   top = surveyor.children(home, site.layers())
-  surveyor.find_links_to_strays()
   surveyor.find_drafts(Location { area: :store, at: "" })
   Survey { ..surveyor.found, top, aliases: routes.find_aliases(site, rules) }
 }
@@ -83,6 +82,7 @@ fn Surveyor.children(edit self, parent: Node, layers: [Layer]) -> List<Node> {
 
     var node = @look(parent, path, layers)
     if node.role is :local and parent.role is not :local { @find_strays(node, layers) }
+    if node.item?.kind is some(:link(_)) { @found.links.push(path) }
 
     deeper = layers.filter(layer => @site.is_folder(in_layer(layer, node.path)))
     for layer in deeper {
@@ -130,22 +130,6 @@ fn Surveyor.find_strays(edit self, node: Node, layers: [Layer]) {
     if @site.item(location) is none { continue }
     is_redundant = node.item is not none and @site.reads_alike(location, node.location(), node.path)
     @found.strays.push(Stray { path: node.path, layer, is_redundant })
-  }
-}
-
-// Removing a stray would break these, and they can be in any folder that's linked whole.
-fn Surveyor.find_links_to_strays(edit self) {
-  leaving = @found.strays.filter(stray => stray.is_redundant)
-  if leaving.is_empty() { return }
-
-  prefixes = leaving.map(stray => "{@site.link_target(stray.layer, stray.path)}/")
-  for layer in @site.layers() {
-    for (path, destination) in @site.links_in(layer, HomePath {}) {
-      leads_to_stray = prefixes.any(prefix => "{destination}/".starts_with(prefix))
-      if leads_to_stray and @site.locate(path) == in_layer(layer, path) {
-        @found.links_to_strays.push(path)
-      }
-    }
   }
 }
 

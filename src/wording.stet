@@ -73,6 +73,7 @@ pub fn obstacle_line(obstacle: Obstacle, folders: Site) -> Text {
       "{folders.shown(location)} is a special file that can't be moved home, so remove it first"
     :link_would_break(path) =>
       "{path.shown()} is a symbolic link to the managed copy of something local, so change it first"
+    :link_climbs_out(path) => "{path.shown()} is a symbolic link whose .. would lead elsewhere afterward, so change it first"
     :link_would_change(path) =>
       "{path.shown()} is a symbolic link that would lead elsewhere from outside the managed folder"
   }
