@@ -897,3 +897,13 @@ test "a link in the home that the plan would break stops it" with scenarios {
     expect run_command("apply") == refusal(1, "~/app/link is a symbolic link {problem}")
   })
 }
+
+test "on a disk that ignores case, a local line in the wrong case stops the plan" with scenarios {
+  with_home(() => {
+    main_host().edit_disk(disk => { disk.ignores_case = true })
+    lay_out(["config/Code/token = 1"])
+    write_list("adopt config\nlocal config/code/token")
+    expect run_command("apply")
+      == refusal(1, "~/config/code is spelled another way on this disk, so spell both alike")
+  })
+}
