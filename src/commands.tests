@@ -475,3 +475,19 @@ test "her own link reads the same after any change, however its target is spelle
   expect applies(second, folders) or not is_plain or link == "app/sub/link"
   expect contents(link) == before
 }
+
+test "what the disk takes for a local or released path stays home, however the list spells it" {
+  Disk.ignores_case = each(true, false)
+  folder_names = ["café", "Café", "cafe\u{301}"]
+  (adopted, folder, file) = (each(folder_names), each(folder_names), each("token", "Token"))
+  adoption = each("adopt {adopted}", "adopt {adopted}/sub", "variant {adopted} linux os=linux")
+  kept = "{each("local", "release")} {folder}/sub/{file}"
+  folders =
+    site_with(["café/sub/token = 1", each("settings/", "settings/common/café/sub/TOKEN = 1")])
+  if applies("{adoption}\n{kept}", folders) {
+    expect not (real_path("{folder}/sub/{file}") else "").starts_with("/home/settings/")
+  } else {
+    is_spelled_alike = (adopted, folder, file) == ("café", "café", "token")
+    expect Disk.ignores_case and (not is_spelled_alike or io.exists("/home/settings/common"))
+  }
+}
