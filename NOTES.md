@@ -19,7 +19,7 @@
 - Several lines may name one variant, and they don't tie with each other. A path that has only variants is left alone on a machine that matches none.
 - A variant with no copy yet starts as a copy of what the machine reads. Files that only this machine has are added to the layer.
 - A tie anywhere in the list stops `plan` and `apply`. It doesn't stop `release`, which uses no variants.
-- Host names are compared without case, as far as their first dot. Paths are compared exactly as they're spelled, even on a disk that ignores case.
+- Host names are compared without case, as far as their first dot. Paths are compared exactly as they're spelled. On a disk that ignores case or how accents are encoded, the plan stops if the list, the home and a layer spell one name differently. That isn't noticed for a name with a wildcard, so `*.pem` misses `a.PEM`.
 - A path given to `release` is absolute or is taken from the home folder, and not from the current one. One with a line break is refused.
 - A release in a folder that has just been marked local restores the path that's named, with any folder link that it's behind. The rest waits for `apply`.
 - Deleting a line leaves its links as they are. `release` still restores them.

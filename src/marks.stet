@@ -77,6 +77,12 @@ pub fn Mark.names_as_folder(self, path: HomePath) -> Bool {
     and (depth < @leading.size or @at_any_depth is not none)
 }
 
+// The name that the mark gives in full for something in `folder`, if it gives one.
+pub fn Mark.name_in(self, folder: HomePath) -> Text? {
+  :exact(name) = try (@leading.get(folder.names.size) else @at_any_depth) else return none
+  if @touches(folder) { name } else { none }
+}
+
 // A folder that a mark doesn't touch can never hold anything that it covers.
 pub proof fn covering_touches_folders_above(mark: Mark, path: HomePath, folder: HomePath) {
   require mark.covers(path), path.is_within(folder)

@@ -12,6 +12,7 @@ pub type Obstacle =
   | not_a_folder(HomePath)       // Something below it is listed.
   | mark_behind_link(HomePath)   // A local mark would miss the real path of what it names.
   | local_by_link(Alias)         // What a local path leads to would be adopted.
+  | misspelled(HomePath)         // The disk takes it for a name that's spelled another way.
   | special_in_store(Location)   // It would have to be copied home.
   | link_would_change(HomePath)  // A symbolic link would lead elsewhere once it's in the home.
   | link_would_break(HomePath)   // A symbolic link leads to the managed copy of something local.
@@ -26,6 +27,7 @@ pub fn find(
   store_path: Str,
 ) -> List<Obstacle> {
   var found = survey.only_copies.map(location => Obstacle.only_copy(location))
+  for path in survey.misspelled { found.push(:misspelled(path)) }
   find_below(survey.top, rules, edit found)
   for alias in survey.aliases {
     is_reported = found.any(other => other is :mark_behind_link(link) and alias.path.is_below(link))

@@ -353,6 +353,14 @@ pub fn Rules.listed_names(self, folder: HomePath) -> List<Text> {
   below.map(listed => listed.names[folder.names.size])
 }
 
+// The names in `folder` that any line spells out.
+pub fn Rules.spelled_names(self, folder: HomePath) -> List<Text> {
+  released = @released.filter(path => path.is_below(folder))
+  @listed_names(folder)
+    + released.map(path => path.names[folder.names.size])
+    + @local.filter_map(mark => mark.name_in(folder))
+}
+
 // Whether a local mark spells out a way down through `folder`.
 pub fn Rules.marks_below(self, folder: HomePath) -> Bool {
   @local.any(mark => mark.leading.size > folder.names.size and mark.touches(folder))

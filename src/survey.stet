@@ -29,6 +29,7 @@ pub data Survey {
   strays: List<Stray> = [],
   leftovers: List<Leftover> = [],
   aliases: List<Alias> = [],
+  misspelled: List<HomePath> = [],   // paths that the disk has under another spelling
   links: List<HomePath> = [],        // the symbolic links that aren't ours
   only_copies: List<Location> = [],  // spares that hold bytes which are nowhere else
 }
@@ -64,9 +65,14 @@ pub fn take_survey(site: Site, rules: Rules, within: [HomePath]) -> Survey {
 
 // `layers` are those that have `parent` as a folder.
 fn Surveyor.children(edit self, parent: Node, layers: [Layer]) -> List<Node> {
+  var folders = layers.map(layer => in_layer(layer, parent.path))
+  if parent.is_folder() { folders.push(parent.location()) }
   var names = Set.of(@rules.listed_names(parent.path))
-  if parent.is_folder() { names.extend(@site.names(parent.location())) }
-  for layer in layers { names.extend(@site.names(in_layer(layer, parent.path))) }
+  for folder in folders { names.extend(@site.names(folder)) }
+
+  var in_use = Set.of(@rules.spelled_names(parent.path))
+  if parent.role is :adopted(_) { in_use.add_all(names) }
+  for folder in folders { @find_misspelled(parent, folder, in_use) }
 
   if parent.is_folder() and parent.link is none {
     if names.has(draft_name) { @find_drafts(parent.location()) }
@@ -76,9 +82,7 @@ fn Surveyor.children(edit self, parent: Node, layers: [Layer]) -> List<Node> {
   var children = List<Node>()
   for name in names.keys().sorted() {
     path = parent.path.child(name)
-    is_wanted =
-      parent.link is not none or @within.any(top => path.is_within(top) or top.is_within(path))
-    if home_path.is_reserved(name) or not is_wanted { continue }
+    if home_path.is_reserved(name) or not @is_wanted(parent, path) { continue }
 
     var node = @look(parent, path, layers)
     if node.role is :local and parent.role is not :local { @find_strays(node, layers) }
@@ -96,6 +100,24 @@ fn Surveyor.children(edit self, parent: Node, layers: [Layer]) -> List<Node> {
   }
 
   children
+}
+
+fn Surveyor.is_wanted(self, parent: Node, path: HomePath) -> Bool {
+  parent.link is not none or @within.any(top => path.is_within(top) or top.is_within(path))
+}
+
+// A disk that ignores case or accents finds names that it doesn't list. The rules would take the
+// two spellings for two files, and could adopt one while the other is local.
+fn Surveyor.find_misspelled(edit self, parent: Node, folder: Location, names: Set<Text>) {
+  listed = Set.of(@site.names(folder))
+  for name in names {
+    if listed.has(name) or not @is_wanted(parent, parent.path.child(name)) { continue }
+
+    // The folder is listed again, in case the file has only just been made.
+    if @site.item(folder.child(name)) is not none and not @site.names(folder).has(name) {
+      @found.misspelled.push_unique(parent.path.child(name))
+    }
+  }
 }
 
 fn Surveyor.look(self, parent: Node, path: HomePath, layers: [Layer]) -> Node {

@@ -69,6 +69,7 @@ pub fn obstacle_line(obstacle: Obstacle, folders: Site) -> Text {
       "{path.shown()} is a symbolic link, so mark what's local in it by its real path"
     :local_by_link(Alias { path, real }) =>
       "{path.shown()} is local but leads to {real.shown()}, so give that a local or an adopt line"
+    :misspelled(path) => "{path.shown()} is spelled another way on this disk, so spell both alike"
     :special_in_store(location) =>
       "{folders.shown(location)} is a special file that can't be moved home, so remove it first"
     :link_would_break(path) =>
