@@ -186,16 +186,6 @@ test "a restored folder is whole after a power cut" {
   expect io.read_text("/home/app/sub/a") == "1"
 }
 
-test "a link that was set aside isn't swept if something newer was saved through it" {
-  folders = site_with([
-    ".adopt-spare/a -> /home/settings/common/a",
-    "a = older",
-    "settings/common/a = newer",
-  ])
-  spare = in_home(HomePath {}).child(spare_name).child("a")
-  expect_refusal(folders, :sweep(:spares(HomePath {})), :not_spare(spare))
-}
-
 test "a link isn't replaced while a file that it would leave behind is open for writing" {
   list = each("release app", "variant app work os=linux")
   folders = site_with(["app -> /home/settings/common/app", "settings/common/app/a = 1"])

@@ -594,7 +594,7 @@ test "an application that saves during a change never loses what it saved" with 
   operation = each(1..=400)
   with_home(() => {
     prepare(change)
-    (_, saved) = sim.pause_at_file_operation(
+    (outcome, saved) = sim.pause_at_file_operation(
       operation,
       1m,
       () => run_command(change.command),
@@ -606,6 +606,7 @@ test "an application that saves during a change never loses what it saved" with 
 
     if operation == 400 { expect saved is none }  // So no operation was left out.
     if saved is not none {
+      if outcome.exit_code == 0 { expect io.read_text("/home/app/sub/token") == "saved" }
       _ = run_command(change.command)
       expect on_disk().any(thing => thing.ends_with("token = saved"))
     }
