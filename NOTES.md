@@ -35,7 +35,7 @@
 - A copy keeps a file's permissions and modification time, but not its extended attributes or its other hard links. The folders that are made are always writable by their owner.
 - Where a file or folder meets an existing managed copy, the owner keeps the permissions of either, and other users only those of both.
 - When a setting is moved to a layer, or replaced by a link to it, the layer's folders above it become as closed as the home's. The plan doesn't show that.
-- On Linux, a file that's open for writing isn't moved. The run ends there with 3.
+- On Linux, a file that's open for writing isn't moved, and nor is a link to it replaced. The run ends there with 3.
 - Nothing is replaced on a disk that can't swap two names in one step, such as NFS, since the path would be missing for a moment.
-- `.adopt-draft` and `.adopt-spare` are reserved names, which the next run sweeps up after an interruption. If a file was saved just as its path was replaced or unlinked, that version stays in `.adopt-spare`, and runs stop until she has dealt with it.
+- `.adopt-draft` and `.adopt-spare` are reserved names, which the next run sweeps up after an interruption. If a file was saved just as its path was replaced or unlinked, that version stays in `.adopt-spare`, and runs stop until she has dealt with it. If it was saved through a link, it stays in the managed copy, and that run ends with 3 to say so.
 - A run waits for another that's using the same managed folder.

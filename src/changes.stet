@@ -19,6 +19,7 @@ pub type Refusal =
   | changed(Location)
   | cannot_swap(Location)
   | not_spare(Location)
+  | saved_meanwhile(HomePath)
 
 type Editor { site: read Site }
 
@@ -111,15 +112,19 @@ fn Editor.replace(self, parts: Parts) {
   path = parts[0].path()
   (parent, name) = path.split_last()
   drafts = @build(parts)
-  @check_closed(in_home(path))
+  @check_left_closed(in_home(path), drafts.child(name), path)
   if not @can_replace(path, drafts.child(name)) { fail Refusal.changed(in_home(path)) }
 
   // A draft is thrown away unseen, so it changes its name before it can hold anything of hers.
   spares = in_home(parent).child(spare_name)
   @site.home.rename_new(drafts.at, spares.at)
   is_swapped = @site.home.swap(spares.child(name).at, path.relative())
+
+  // What was saved through a link at the last moment is in the managed copy that it led to.
+  is_behind = is_swapped and not @site.reads_alike(spares.child(name), in_home(path), path)
   @discard_spares(parent)
   if not is_swapped { fail Refusal.cannot_swap(in_home(path)) }
+  if is_behind { fail Refusal.saved_meanwhile(path) }
 }
 
 fn Editor.can_replace(self, path: HomePath, draft: Location) -> Bool {
@@ -194,7 +199,7 @@ fn Editor.discard(self, spare: Location, path: HomePath) {
   claim before io.Folder.remove_tree(_, _, _) { Editor.make_durable(_, in_home(path)) returned _ }
 
   @make_durable(in_home(path))
-  @check_closed(spare)
+  @check_left_closed(spare, in_home(path), path)
   if not @can_discard(spare, path) { fail Refusal.not_spare(spare) }
   @unlock_folders(spare)
   @site.top(spare.area).remove_tree(spare.at)
@@ -249,13 +254,19 @@ fn Editor.copy_file(self, from: Location, to: Location) {
   file_details.set_metadata(duplicate, modified: original.stat().modified)
 }
 
-// A program that has a file open would go on writing to the copy that's about to be removed.
-fn Editor.check_closed(self, location: Location) {
-  if @site.is_folder(location) {
-    for name in @site.names(location) { @check_closed(location.child(name)) }
-  } else if @site.top(location.area).is_open_for_writing(location.at) == true {
-    fail Refusal.in_use(location)
+// A program that has a file open would go on writing to it once `after` had taken the place of
+// `before`. Both stand for `path`.
+fn Editor.check_left_closed(self, before: Location, after: Location, path: HomePath) {
+  (from, to) = (@site.follow(before, path), @site.follow(after, path))
+  if from == to { return }
+  if not @site.is_folder(from) { return @check_closed(from) }
+  for name in @site.names(from) {
+    @check_left_closed(from.child(name), to.child(name), path.child(name))
   }
+}
+
+fn Editor.check_closed(self, file: Location) {
+  if @site.top(file.area).is_open_for_writing(file.at) == true { fail Refusal.in_use(file) }
 }
 
 // A run that was killed, or another program, may have left this or its name unsynced.

@@ -591,7 +591,7 @@ test "two commands at once act as if one ran after the other" with scenarios {
 test "an application that saves during a change never loses what it saved" with scenarios {
   set_time_limit(120s)
   change = each(Change.all)
-  operation = each(1..=400)
+  operation = each(1..=500)
   with_home(() => {
     prepare(change)
     (outcome, saved) = sim.pause_at_file_operation(
@@ -604,7 +604,7 @@ test "an application that saves during a change never loses what it saved" with 
       },
     )
 
-    if operation == 400 { expect saved is none }  // So no operation was left out.
+    if operation == 500 { expect saved is none }  // So no operation was left out.
     if saved is not none {
       if outcome.exit_code == 0 { expect io.read_text("/home/app/sub/token") == "saved" }
       _ = run_command(change.command)

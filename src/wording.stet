@@ -86,6 +86,8 @@ pub fn refusal_line(refusal: Refusal, folders: Site) -> Text {
     :changed(location) => "{folders.shown(location)} changed after the plan was made"
     :cannot_swap(location) =>
       "{folders.shown(location)} is on a disk that can't swap two names in one step"
+    :saved_meanwhile(path) =>
+      "{path.shown()} changed as it was replaced, so compare it with the managed copy that it had"
     :not_spare(location) =>
       "{folders.shown(location)} holds bytes that are nowhere else, so look at it and remove it"
   }
