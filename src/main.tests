@@ -908,3 +908,26 @@ test "on a disk that ignores case, a local line in the wrong case stops the plan
       == refusal(1, "~/config/code is spelled another way on this disk, so spell both alike")
   })
 }
+
+test "a line that's added to the list during a release is kept" with scenarios {
+  operation = each(1..=300)
+  with_home(() => {
+    prepare(:release)
+    (outcome, edited) = sim.pause_at_file_operation(
+      operation,
+      1m,
+      () => run_command("release app"),
+      _ => {
+        list = io.read_text("/home/settings/adopt.list")
+        io.save("/home/settings/adopt.list", "local other\n{list}")
+      },
+    )
+
+    if operation == 300 { expect edited is none }  // So no operation was left out.
+    if edited is not none {
+      expect outcome.exit_code == 0
+      expect io.read_text("/home/settings/adopt.list")
+        == "local other\nadopt app\nrelease app host=server\n"
+    }
+  })
+}
