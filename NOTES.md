@@ -38,4 +38,4 @@
 - On Linux, a file that's open for writing isn't moved, and nor is a link to it replaced. The run ends there with 3.
 - Nothing is replaced on a disk that can't swap two names in one step, such as NFS, since the path would be missing for a moment.
 - `.adopt-draft` and `.adopt-spare` are reserved names, which the next run sweeps up after an interruption. If a file was saved just as its path was replaced or unlinked, that version stays in `.adopt-spare`, and runs stop until she has dealt with it. If it was saved through a link, it stays in the managed copy, and that run ends with 3 to say so.
-- A run waits for another that's using the same managed folder.
+- A run waits for another that's using the same managed folder. An edit to the list during a release is kept, unless it comes in the instant before the list is replaced.

@@ -25,7 +25,14 @@ type Editor { site: read Site }
 
 pub fn carry_out(folders: Site, step: Step) { Editor { site: folders }.carry_out(step) }
 
-pub fn save_list(folders: Site, text: Str) { folders.store.save(list_file.file_name, text) }
+// Adds the lines to the list as it is now, since she may have edited it since it was read.
+pub fn save_list(folders: Site, new_lines: Str) {
+  io.update(folders.list, had => {
+    list = had else fail io.error(folders.list, :missing)
+    text = list.utf8() else fail io.error(folders.list, :not_utf8)
+    list_file.with_lines(text, new_lines).into_bytes()
+  })
+}
 
 fn Editor.carry_out(self, step: Step) {
   // Only these three can remove or displace a file, and each has a claim on when it does.

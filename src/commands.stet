@@ -55,23 +55,24 @@ pub fn release(folders: Site, this: Machine, paths: [HomePath], is_dry_run: Bool
     }
   }
 
-  var text = read_list(folders)
+  text = read_list(folders)
   listing = list_file.parse(text, folders.store_in_home())
+  var new_lines = ""
   for path in paths {
-    if not releasing_only(text, folders, this).is_released(path) {
-      if not text.is_empty() and not text.ends_with("\n") { text.add("\n") }
-      text.add(list_file.release_line(path, this.host))
+    if not releasing_only(list_file.with_lines(text, new_lines), folders, this).is_released(path) {
+      new_lines.add(list_file.release_line(path, this.host))
     }
   }
 
-  planned = checked_plan(folders, releasing_only(text, folders, this), within: paths)
+  in_force = releasing_only(list_file.with_lines(text, new_lines), folders, this)
+  planned = checked_plan(folders, in_force, within: paths)
   unknown = paths.filter(path => not is_releasable(path, listing, planned, folders))
   if not unknown.is_empty() {
     fail Stopped { reasons: unknown.map(path => "{path.shown()} isn't an adopted setting") }
   }
 
   // The list is saved first, so that `apply` would finish an interrupted release and not undo it.
-  if not is_dry_run { changes.save_list(folders, text) }
+  if not is_dry_run { changes.save_list(folders, new_lines) }
   go_through(folders, planned, is_dry_run)
 }
 

@@ -36,6 +36,7 @@ pub fn site_with(things: [Str]) -> Site {
   Site {
     home: io.Folder.open_to_edit("/home"),
     store: io.Folder.open_to_edit("/home/settings"),
+    list: "/home/settings/adopt.list",
     home_path: "/home",
     store_path: "/home/settings",
     given_home: "/home",

@@ -62,6 +62,11 @@ pub fn release_line(path: HomePath, host: Str) -> Text {
   "release {shlex.quote(written)} host={shlex.quote(host)}\n"
 }
 
+pub fn with_lines(text: Str, new_lines: Str) -> Text {
+  needs_break = not text.is_empty() and not text.ends_with("\n") and not new_lines.is_empty()
+  if needs_break { "{text}\n{new_lines}" } else { "{text}{new_lines}" }
+}
+
 fn parse_entry(text: Str, line: Int) -> Entry {
   words = shlex.split(text, skip_comments: true) else fail Mistake { message: "a quote is open" }
   match words {

@@ -63,8 +63,9 @@ fn open_site(options: Options) -> Site {
   store_folder = options.store?.path()
     else settings.path("HOME/settings")
     else fail CannotStart { message: "HOME isn't set" }
-  if not io.exists("{store_folder}/adopt.list") {
-    fail CannotStart { message: "there's no list yet, so write one in {store_folder}/adopt.list" }
+  list: Path = "{store_folder}/adopt.list"
+  if not io.exists(list) {
+    fail CannotStart { message: "there's no list yet, so write one in {list}" }
   }
 
   if io.is_same_file(home_folder, store_folder) or io.is_within(home_folder, store_folder) {
@@ -74,6 +75,7 @@ fn open_site(options: Options) -> Site {
   Site {
     home: io.Folder.open_to_edit(home_folder),
     store: io.Folder.open_to_edit(store_folder),
+    list,
     home_path: io.real_path(home_folder),
     store_path: io.real_path(store_folder),
     given_home: "{Env.get("HOME") else ""}".trim_suffix("/"),

@@ -910,24 +910,29 @@ test "on a disk that ignores case, a local line in the wrong case stops the plan
 }
 
 test "a line that's added to the list during a release is kept" with scenarios {
-  operation = each(1..=300)
   with_home(() => {
-    prepare(:release)
-    (outcome, edited) = sim.pause_at_file_operation(
-      operation,
-      1m,
-      () => run_command("release app"),
-      _ => {
-        list = io.read_text("/home/settings/adopt.list")
-        io.save("/home/settings/adopt.list", "local other\n{list}")
-      },
-    )
+    lay_out(["app/a = 1"])
+    var operation = 0, losses = 0
+    loop {
+      operation += 1
+      write_list("adopt app")
+      (outcome, edited) = sim.pause_at_file_operation(
+        operation,
+        1m,
+        () => run_command("release app"),
+        _ => {
+          lay_out(["settings/edited = local other\n{io.read_text("/home/settings/adopt.list")}"])
+          io.rename("/home/settings/edited", "/home/settings/adopt.list")
+        },
+      )
 
-    if operation == 300 { expect edited is none }  // So no operation was left out.
-    if edited is not none {
-      expect outcome.exit_code == 0
-      expect io.read_text("/home/settings/adopt.list")
-        == "local other\nadopt app\nrelease app host=server\n"
+      if edited is none { break }
+      list = io.read_text("/home/settings/adopt.list")
+      expect outcome.exit_code == 0 and list.ends_with("adopt app\nrelease app host=server\n")
+      if not list.starts_with("local other\n") { losses += 1 }
     }
+
+    // An editor takes no lock, and io.update can't see it in the four calls that end in its rename.
+    expect operation > 40 and losses <= 4
   })
 }

@@ -12,6 +12,7 @@ import ./rules { Layer }
 pub data Site {
   home: io.Folder,
   store: io.Folder,
+  list: Path,
   home_path: Text,
   store_path: Text,
   given_home: Text,  // as HOME spells it, which may be through a link, with no slash at the end
