@@ -936,3 +936,13 @@ test "a line that's added to the list during a release is kept" with scenarios {
     expect operation > 40 and losses <= 4
   })
 }
+
+test "a copy that fills the disk gives its space back" with scenarios {
+  with_home(() => {
+    lay_out(["app/a = {"x".repeat(300_000)}"])
+    write_list("adopt app")
+    main_host().edit_disk(disk => { disk.free_bytes = 100_000 })
+    expect run_command("apply").exit_code == 3
+    expect io.list_names("/home/settings") == ["adopt.list", "common"]
+  })
+}
