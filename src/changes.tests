@@ -18,14 +18,12 @@ fn last_step(list: Str, folders: Site) -> Step {
   last
 }
 
-fn without_drafts() -> List<Text> { on_disk().filter(thing => not thing.contains(draft_name)) }
-
 fn expect_refusal(folders: Site, step: Step, refusal: Refusal) {
   before = on_disk()
   var found: Refusal? = none
   carry_out(folders, step) catch Refusal(reason) { found = reason }
   expect found == refusal
-  expect without_drafts() == before
+  expect on_disk() == before
 }
 
 test "a folder isn't replaced by a copy that has fallen behind it" {
@@ -66,10 +64,8 @@ test "a link isn't split into parts that have fallen behind it" {
 
 test "a draft is closed to other users" {
   folders = site_with(["a = 1"])
-  replace = last_step("adopt a", folders)
-  lay_out(["a = 2"])
-  expect carry_out(folders, replace) fails :changed(_)
-  expect folders.item(in_home(HomePath {}).child(draft_name))?.mode == 0o700
+  :replace(parts) = last_step("adopt a", folders) else panic("the link comes last")
+  expect folders.item(Editor { site: folders }.build(parts))?.mode == 0o700
 }
 
 test "a folder isn't stored without a link that has appeared in it" {
@@ -92,7 +88,7 @@ test "a managed copy that arrives from another machine isn't overwritten" {
   store = steps_for("adopt a", folders)[0]
   lay_out(["settings/common/a = theirs"])
   expect carry_out(folders, store) fails io.Error { reason: :exists, .. }
-  expect without_drafts() == ["a = mine", "settings/common/a = theirs"]
+  expect on_disk() == ["a = mine", "settings/common/a = theirs"]
 }
 
 test "a file that appears where a link was to be made isn't overwritten" {
@@ -100,7 +96,7 @@ test "a file that appears where a link was to be made isn't overwritten" {
   create = last_step("adopt a", folders)
   lay_out(["a = mine"])
   expect carry_out(folders, create) fails io.Error { reason: :exists, .. }
-  expect without_drafts() == ["a = mine", "settings/common/a = theirs"]
+  expect on_disk() == ["a = mine", "settings/common/a = theirs"]
 }
 
 test "a link isn't removed once its managed copy is back, or a file has taken its place" {
@@ -136,7 +132,7 @@ test "nothing is copied, replaced or removed while a file in it is open for writ
   before = on_disk()
   _file = io.open_to_write(home_file(open))
   expect carry_out(folders, step) fails :in_use(_)
-  expect without_drafts() == before
+  expect on_disk() == before
 }
 
 // Writes files as a sync program or an application might, with nothing synced.
