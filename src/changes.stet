@@ -55,6 +55,25 @@ fn Editor.carry_out(self, step: Step) {
     Editor.set_mode,
   ]
 
+  @attempt(step) catch failure {
+    // A draft may be what has filled the disk. If it can't be removed now, the next run sweeps it.
+    if drafted_in(step) is some(folder) {
+      @remove_drafts(folder, durable: false) catch _ {}
+    }
+
+    fail failure
+  }
+}
+
+fn drafted_in(step: Step) -> Location? {
+  match step {
+    :store(_, _) => Location { area: :store, at: "" }
+    :create(parts) | :replace(parts) => in_home(parts[0].path().split_last().0)
+    :sweep(_) | :close_above(_) | :set_mode(_, _) | :evict(_, _) | :unlink(_) => none
+  }
+}
+
+fn Editor.attempt(self, step: Step) {
   match step {
     :sweep(:drafts(folder)) => @remove_drafts(folder, durable: true)
     :sweep(:spares(folder)) => @discard_spares(folder)
