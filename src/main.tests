@@ -946,3 +946,17 @@ test "a copy that fills the disk gives its space back" with scenarios {
     expect io.list_names("/home/settings") == ["adopt.list", "common"]
   })
 }
+
+test "a folder that's shared with one group isn't opened to another" with scenarios {
+  with_home(() => {
+    lay_out(["app/a = 1"])
+    file_details.chown(home_file("app"), none, 50)
+    file_details.chmod(home_file("app"), 0o1770)
+    write_list("adopt app")
+    for command in ["apply", "release app"] {
+      succeed(command)
+      expect file_details.metadata(home_file("app"), follow: true)?.group == 50
+      expect mode_of("app") == 0o1770
+    }
+  })
+}
