@@ -491,3 +491,31 @@ test "what the disk takes for a local or released path stays home, however the l
     expect Disk.ignores_case and (not is_spelled_alike or io.exists("/home/settings/common"))
   }
 }
+
+// Whether another user, who's only in `group`, can read a file by its real path.
+fn group_can_read(path: Str, group: Int) -> Bool {
+  names = io.real_path(home_file(path)).trim_prefix("/home/").split('/').map(name => Text(name))
+  for depth in 1..=names.size {
+    found = file_details.metadata(home_file(names[..depth].join("/")), follow: true)
+      else panic("a real path exists")
+    rights = if found.group == group { found.mode >> 3 } else { found.mode }
+    if (rights & (if depth == names.size { 4 } else { 1 })) == 0 { return false }
+  }
+
+  true
+}
+
+test "no change lets a group read a file that it couldn't" {
+  guarded = each("app", "app/sub", "app/sub/b")
+  managed = each("settings/", "settings/common/app/sub/", "settings/common/app/sub/b = 1")
+  folders = site_with(["app/sub/b = 1", managed])
+  file_details.chown(home_file(guarded), none, 50)
+  (mode, outsiders) = each((0o750, 0), (0o705, 50))
+  file_details.chmod(home_file(guarded), mode)
+  first = each("adopt app", "adopt app/sub/b")
+  second = each("release app", "adopt app\nlocal app/sub/c", "variant app/sub linux os=linux")
+  for list in ["", first, second] {
+    expect applies(list, folders)
+    expect not group_can_read("app/sub/b", outsiders)
+  }
+}
