@@ -32,8 +32,8 @@
 - A link of ours whose managed copy is gone is removed.
 - Local and released folders are searched for such links on each run. Any part of them that can't be read is passed over.
 - Links are absolute, so release the settings before moving the managed folder. If `~/settings` is a link that leads out of the home, name its target with `--store`.
-- A copy keeps a file's permissions and modification time, but not its extended attributes or its other hard links. The folders that are made are always writable by their owner.
-- Where a file or folder meets an existing managed copy, the owner keeps the permissions of either, and other users only those of both.
+- A copy keeps a file's permissions, group, ACL and modification time, but not its set-ID bits, its other extended attributes or its other hard links. A folder's copy keeps its permissions, group and ACL, or is closed to other users if it can't. The folders that are made are always writable by their owner.
+- Where a file or folder meets an existing managed copy, the owner keeps the permissions of either, and other users only those of both. If the copy has another group, or lacks the original's ACL, they get only what the original gave both its group and everyone else. An ACL entry that shuts one user out isn't carried over there.
 - When a setting is moved to a layer, or replaced by a link to it, the layer's folders above it become as closed as the home's. The plan doesn't show that.
 - On Linux, a file that's open for writing isn't moved, and nor is a link to it replaced. The run ends there with 3.
 - Nothing is replaced on a disk that can't swap two names in one step, such as NFS, since the path would be missing for a moment.

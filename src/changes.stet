@@ -51,6 +51,7 @@ fn Editor.carry_out(self, step: Step) {
     io.Folder.sync_tree,
     io.Folder.is_open_for_writing,
     Editor.copy_file,
+    Editor.copy_folder,
     Editor.make_link,
     Editor.set_mode,
   ]
@@ -110,14 +111,14 @@ fn Editor.store_copy(self, cleared: Cleared) {
 fn Editor.make_layer_folders(self, cleared: Cleared) {
   for depth in 0..cleared.path.names.size {
     folder = HomePath { names: copy cleared.path.names[..depth] }
-    original = @site.item(@site.locate(folder)) else return
+    original = @site.locate(folder)
+    item = @site.item(original) else return
     location = in_layer(cleared.layer, folder)
-    if @site.item(location) is some(existing) and existing.kind is :folder {
-      mode = site.merged_mode(original.mode, existing.mode)
-      if mode != existing.mode { @set_mode(location, mode) }
-    } else {
-      @site.store.make_folders(location.at, mode: original.mode | 0o700)
+    if not @site.is_folder(location) {
+      @site.store.make_folders(location.at, mode: item.mode | 0o700)
     }
+
+    if @site.new_mode(original, location) is some(mode) { @set_mode(location, mode) }
   }
 }
 
@@ -203,7 +204,10 @@ fn Editor.make_part(self, part: Part, at: Location) {
       @make_durable(in_layer(cleared.layer, cleared.path))
       @make_link(@site.link_target(cleared.layer, cleared.path), at)
     }
-    :folder(_, mode) => @make_folder(at, mode)
+    :folder(path, mode) => {
+      original = @site.locate(path)
+      if @site.is_folder(original) { @copy_folder(original, at) } else { @make_folder(at, mode) }
+    }
     :file(path, from) => @copy_file(in_layer(from, path), at)
     :symlink(_, target) => @make_link(target, at)
   }
@@ -262,7 +266,7 @@ fn Editor.copy_tree(self, source: Location, to: Location, path: HomePath) {
   match item.kind {
     :file => @copy_file(from, to)
     :folder => {
-      @make_folder(to, item.mode)
+      @copy_folder(from, to)
       for name in @site.names(from) {
         @copy_tree(from.child(name), to.child(name), path.child(name))
       }
@@ -278,6 +282,17 @@ fn Editor.copy_file(self, from: Location, to: Location) {
   original.fail_if_changed(() => original.read_with(chunk => duplicate.add(chunk)))
   if not file_details.copy_permissions(original, duplicate) { fail duplicate.error(:denied) }
   file_details.set_metadata(duplicate, modified: original.stat().modified)
+}
+
+// Makes an empty folder that's open to the same people as `from`. If its group or its ACL can't be
+// kept, as an ACL never can on macOS, it's open only to her.
+fn Editor.copy_folder(self, from: Location, to: Location) {
+  @site.top(to.area).make_folders(to.at, mode: 0o700, durable: false)
+  original = @site.top(from.area).subfolder(from.at)
+  duplicate = @site.top(to.area).subfolder(to.at)
+  is_kept = file_details.copy_permissions(original, duplicate) catch _ { false }
+  mode = if is_kept { file_details.metadata_of(original).mode & 0o3777 } else { 0 }
+  file_details.set_metadata(duplicate, mode: mode | 0o700)
 }
 
 // A program that has a file open would go on writing to it once `after` had taken the place of

@@ -166,14 +166,12 @@ fn Planner.prepare_layer(edit self, node: Node, cleared: Cleared) {
 
 // Plans to give `layer` all that can be read at or below a node that has been cleared.
 fn Planner.gather(edit self, node: Node, layer: Layer) {
-  item = node.item else return
-  if node.link == layer { return }
+  if node.item is none or node.link == layer { return }
 
   cleared = @rules.clear(node.path, layer, node.is_folder())
     else panic("all that's below a cleared folder is clear")
-  stored = node.stored else return @plan.steps.push(:store(cleared, node.link))
-  mode = site.merged_mode(item.mode, stored.mode)
-  if mode != stored.mode { @plan.steps.push(:set_mode(cleared, mode)) }
+  if node.stored is none { return @plan.steps.push(:store(cleared, node.link)) }
+  if node.new_mode is some(mode) { @plan.steps.push(:set_mode(cleared, mode)) }
   for child in node.children { @gather(child, layer) }
 }
 

@@ -27,7 +27,7 @@ pub data Location { area: Area, at: Text }
 pub type Kind = file | folder | link(target: Text) | special
 
 pub type Mode = Int where 0 <= it <= 0o777
-pub data Item { kind: Kind, mode: Mode, device: Int }
+pub data Item { kind: Kind, mode: Mode, group: Int, device: Int }
 
 const chunk_bytes = 1 << 16
 
@@ -40,6 +40,13 @@ pub fn merged_mode(a: Mode, b: Mode) -> Mode {
   }
 
   ((a | b) & 0o700) | (a & b & 0o077)
+}
+
+// What's safe to keep of a mode in a copy whose group is other people. Any of them may have been
+// in the old group or outside it, so they get only what both had.
+fn for_another_group(mode: Mode) -> Mode {
+  both = mode & (mode >> 3) & 0o007
+  (mode & 0o700) | (both << 3) | both
 }
 
 // Bits 6 to 8 of a mode are the owner's.
@@ -103,7 +110,34 @@ pub fn Site.item(self, location: Location) -> Item? {
     :pipe | :socket | :char_device | :block_device | :unknown => :special
   }
 
-  Item { kind, mode: found.mode & 0o777, device: found.device }
+  Item { kind, mode: found.mode & 0o777, group: found.group, device: found.device }
+}
+
+// The mode that lets `managed` stand for `original` too, if that isn't the one that it has.
+pub fn Site.new_mode(self, original: Location, managed: Location) -> Mode? {
+  (from, to) = (try @item(original), try @item(managed))
+  safe = for_another_group(from.mode)
+
+  // With an ACL, the group's bits are only a limit on what its entries give.
+  is_another_group =
+    safe != from.mode and (from.group != to.group or (@has_acl(original) and not @has_acl(managed)))
+  mode = merged_mode(if is_another_group { safe } else { from.mode }, to.mode)
+  if mode != to.mode { mode } else { none }
+}
+
+fn Site.has_acl(self, location: Location) -> Bool {
+  top = @top(location.area)
+  names = {
+    if @is_folder(location) {
+      file_details.attributes(top.subfolder(location.at))
+    } else {
+      file_details.attributes(top.open(location.at))
+    }
+  } catch io.Error { reason: :unsupported, .. } {
+    return false
+  }
+
+  names.any(name => name.utf8() == "system.posix_acl_access")
 }
 
 pub fn Site.is_folder(self, location: Location) -> Bool { @item(location)?.kind is some(:folder) }

@@ -8,10 +8,11 @@ import ./site { Item, Location, Mode, Site, in_home, in_layer }
 pub data Node {
   path: HomePath,
   role: Role,
-  link: Layer? = none,    // where a link of ours leads, if there's one at this path or above it
-  item: Item? = none,     // what the path reads now
-  stored: Item? = none,   // what the layer that it belongs in has
-  differs: Bool = false,  // whether there are both of those, and they disagree
+  link: Layer? = none,     // where a link of ours leads, if there's one at this path or above it
+  item: Item? = none,      // what the path reads now
+  stored: Item? = none,    // what the layer that it belongs in has
+  differs: Bool = false,   // whether there are both of those, and they disagree
+  new_mode: Mode? = none,  // what the stored one needs to stand for both, if they agree
   is_mount: Bool = false,
   // The mode for a new folder here, which is no more open than its managed copies.
   folder_mode: Mode = 0o755,
@@ -136,6 +137,9 @@ fn Surveyor.look(self, parent: Node, path: HomePath, layers: [Layer]) -> Node {
     if node.link != layer and node.item is some(item) and node.stored is some(stored) {
       node.differs = item.kind != stored.kind
         or (item.kind is :file and not @site.same_bytes(node.location(), in_layer(layer, path)))
+      if not node.differs and item.kind is :file | :folder {
+        node.new_mode = @site.new_mode(node.location(), in_layer(layer, path))
+      }
     }
   }
 
