@@ -190,3 +190,18 @@ test "a link isn't replaced while a file that it would leave behind is open for 
   expect carry_out(folders, replace) fails :in_use(_)
   expect folders.locate(at("app")) == in_layer(:common, at("app"))
 }
+
+test "a permission for a file isn't used for a folder that has taken its place" {
+  folders = site_with(["app = 1"])
+  steps = steps_for("adopt app\nlocal app/token", folders)
+  done = each(0..steps.size)
+  for step in steps[..done] { carry_out(folders, step) }
+  for path in ["app", "settings/common/app"] {
+    if io.exists(home_file(path)) {
+      io.remove(home_file(path))
+      lay_out(["{path}/token = 2"])
+    }
+  }
+
+  expect_refusal(folders, steps[done], :changed(in_home(at("app"))))
+}
