@@ -96,14 +96,21 @@ fn Editor.store_copy(self, cleared: Cleared) {
 
   name = cleared.path.split_last().1
   source = @site.locate(cleared.path)
-  if @site.item(source) is none { fail Refusal.changed(in_home(cleared.path)) }
+  @check_kind(source, cleared)
 
   @make_layer_folders(cleared)
   drafts = @new_draft_folder(Location { area: :store, at: "" })
   @copy_tree(source, drafts.child(name), cleared.path)
+  @check_kind(drafts.child(name), cleared)
   @site.store.sync_tree(drafts.at)
   @site.store.rename_new(drafts.child(name).at, in_layer(cleared.layer, cleared.path).at)
   @remove_empty(drafts)
+}
+
+// A permission for a file says nothing of what a folder at its path could hold.
+fn Editor.check_kind(self, location: Location, cleared: Cleared) {
+  expected: site.Kind = if cleared.is_folder { :folder } else { :file }
+  if @site.item(location)?.kind != expected { fail Refusal.changed(in_home(cleared.path)) }
 }
 
 // A file may be private only because a folder above it is, so the layer's folders above it are made
@@ -201,6 +208,7 @@ fn Editor.make_part(self, part: Part, at: Location) {
 
   match part {
     :link(cleared) => {
+      @check_kind(in_layer(cleared.layer, cleared.path), cleared)
       @make_durable(in_layer(cleared.layer, cleared.path))
       @make_link(@site.link_target(cleared.layer, cleared.path), at)
     }
