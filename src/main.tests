@@ -960,3 +960,15 @@ test "a folder that's shared with one group isn't opened to another" with scenar
     }
   })
 }
+
+test "a release says which of its paths are still links" with scenarios {
+  path = each("app", "app/a")
+  with_home(() => {
+    // The managed folder was once ~/old, which is now a link to it.
+    lay_out(["app/a -> /home/old/common/app/a", "old -> settings", "settings/common/app/a = 1"])
+    write_list("adopt app")
+    expect run_command("release {path}").stdout
+      .lines()
+      .has("note    ~/app/a stays a symbolic link, since it isn't one of this managed folder's")
+  })
+}
