@@ -22,6 +22,7 @@
 - Host names are compared without case, as far as their first dot. Paths are compared exactly as they're spelled. On a disk that ignores case or how accents are encoded, the plan stops if the list, the home and a layer spell one name differently. That isn't noticed for a name with a wildcard, so `*.pem` misses `a.PEM`.
 - A path given to `release` is absolute or is taken from the home folder, and not from the current one. One with a line break is refused.
 - A release in a folder that has just been marked local restores the path that's named, with any folder link that it's behind. The rest waits for `apply`.
+- A release leaves a symbolic link that isn't ours as it is. It gets a note if it was named, or is in a folder that a layer has.
 - Deleting a line leaves its links as they are. `release` still restores them.
 - Listing a path that's local, or inside something local, is a mistake in the list. The managed folder itself is always local.
 - A `local` pattern that would match less than it seems to is refused: a bare `*.pem`, one that a shell would expand (with `[`, `{`, `\`, `$`, a backquote or `~user`), or `**` anywhere but just before the last name.

@@ -30,6 +30,7 @@ pub type Parts = List<Part> where it.size > 0
 pub type Remark =
   | local
   | released
+  | still_a_link
   | not_a_file
   | split_for_local
   | split_for_release
@@ -185,6 +186,7 @@ fn Planner.remark_on(self, node: Node) -> Remark? {
     return if is_among_settings and node.item is not none { :local } else { none }
   }
 
+  if node.role is :released and node.item?.kind is some(:link(_)) { return :still_a_link }
   if node.role is :released and @rules.released.has(node.path) { return :released }
 
   layer = try node.layer()

@@ -44,6 +44,7 @@ fn explanation(remark: Remark) -> Text {
   match remark {
     :local => "stays local"
     :released => "is released on this machine"
+    :still_a_link => "stays a symbolic link, since it isn't one of this managed folder's"
     :not_a_file => "isn't adopted, since it's a symbolic link or a special file"
     :split_for_local => "is split, to leave room for local files"
     :split_for_release => "is split, since part of it is released"
