@@ -57,13 +57,15 @@ pub fn release(folders: Site, this: Machine, paths: [HomePath], is_dry_run: Bool
 
   text = read_list(folders)
   listing = list_file.parse(text, folders.store_in_home())
-  var new_lines = ""
+  earlier = releasing_only(text, folders, this)
+  var added = List<HomePath>()
   for path in paths {
-    if not releasing_only(list_file.with_lines(text, new_lines), folders, this).is_released(path) {
-      new_lines.add(list_file.release_line(path, this.host))
+    if not earlier.is_released(path) and not added.any(above => path.is_within(above)) {
+      added.push(path)
     }
   }
 
+  new_lines = added.map(path => list_file.release_line(path, this.host)).join("")
   in_force = releasing_only(list_file.with_lines(text, new_lines), folders, this)
   planned = checked_plan(folders, in_force, within: paths)
   unknown = paths.filter(path => not is_releasable(path, listing, planned, folders))

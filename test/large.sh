@@ -32,5 +32,9 @@ for app in $(seq 200); do echo "local .config/app$app/token"; done >> "$list"
 run apply
 [ -z "$(find "$HOME/settings" -name token)" ]
 
+# The shell passes each file as a path of its own.
+"$PROGRAM" release --dry-run "$HOME"/.config/*/plugins/* > out
+[ "$(grep -c '^restore' out)" = 9800 ]
+
 run release .config
 [ -z "$(find "$HOME" -type l)" ]
