@@ -50,10 +50,13 @@ fn Editor.carry_out(self, step: Step) {
     io.Folder.sync,
     io.Folder.sync_tree,
     io.Folder.is_open_for_writing,
-    Editor.copy_file,
-    Editor.copy_folder,
-    Editor.make_link,
-    Editor.set_mode,
+    io.Folder.subfolder,
+    io.Folder.with_parent,
+    io.Folder.create_new,
+    io.File.add,
+    file_details.copy_permissions,
+    file_details.set_metadata,
+    FileControl.any_link_in,
   ]
 
   @attempt(step) catch failure {
@@ -140,7 +143,12 @@ fn Editor.replace(self, parts: Parts) {
   // Nothing takes a path's place unless it was found to read the same.
   claim before io.Folder.swap(_, _, replaced, _) {
     replaced == parts[0].path().relative()
-      and last Editor.can_replace(path: parts[0].path()) returned true
+      and last Editor.build(_, parts) returned built
+      and last Editor.can_replace(
+        _,
+        parts[0].path(),
+        built.child(parts[0].path().split_last().1),
+      ) returned true
   }
 
   path = parts[0].path()
@@ -230,8 +238,10 @@ fn Editor.discard_spares(self, folder: HomePath) {
 // Removes a copy of what `path` reads.
 fn Editor.discard(self, spare: Location, path: HomePath) {
   // Nothing is removed unless its bytes were found somewhere else.
-  claim before io.Folder.remove_tree(_, removed, _) {
-    removed == spare.at and last Editor.can_discard(_, spare, path) returned true
+  claim before io.Folder.remove_tree(top, removed, _) {
+    top.name == @site.top(spare.area).name
+      and removed == spare.at
+      and last Editor.can_discard(_, spare, path) returned true
   }
 
   claim before io.Folder.remove_tree(_, _, _) { Editor.make_durable(_, in_home(path)) returned _ }
