@@ -465,15 +465,16 @@ test "her own link reads the same after any change, however its target is spelle
   (first, second) = (each(lists), each(lists))
   (link, up) = each(("app/link", "."), ("app/sub/link", ".."))
   start = each(Text(up), "/home/app", "/home/settings/common/app", "{up}/../settings/common/app")
-  rest = each("a", "sub/../a", "../hop/../a", "../alone")
+  rest = each("a", "sub/../a", "../hop/../a", "../alone", ".")
+  file = if rest == "." { "{link}/a" } else { Text(link) }
   folders = site_with(["app/a = 1", "app/sub/b = 2", "alone = 3", "hop -> app/sub"])
   expect applies(first, folders)
   lay_out(["{link} -> {start}/{rest}"])
-  before = contents(link) else return
+  before = contents(file) else return
 
   is_plain = rest == "a" and not start.contains("settings")
   expect applies(second, folders) or not is_plain or link == "app/sub/link"
-  expect contents(link) == before
+  expect contents(file) == before
 }
 
 test "what the disk takes for a local or released path stays home, however the list spells it" {
