@@ -972,3 +972,14 @@ test "a release says which of its paths are still links" with scenarios {
       .has("note    ~/app/a stays a symbolic link, since it isn't one of this managed folder's")
   })
 }
+
+test "a link to an adopted folder, or to the managed one, doesn't keep a local file in it"
+    with scenarios {
+  target = each("app", "settings", "settings/common", ".")
+  with_home(() => {
+    lay_out(["app -> /home/settings/common/app", "settings/common/app/t = 1", "link -> {target}"])
+    write_list("adopt app\nlocal app/t")
+    succeed("apply")
+    expect on_disk() == ["app/t = 1", "link -> {target}", "settings/common/app/"]
+  })
+}

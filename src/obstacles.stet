@@ -44,9 +44,16 @@ fn find_broken_links(
   store_path: Str,
   edit found: List<Obstacle>,
 ) {
-  var relinked = Set<HomePath>(), evicted = Set<Text>()
+  var relinked = Set<HomePath>(), evicted = Set<Text>(), above_evicted = Set<Text>()
   for step in plan.steps {
-    if step is :evict(path, layer) { evicted.add("{store_path}/{in_layer(layer, path).at}") }
+    if step is :evict(path, layer) {
+      evicted.add("{store_path}/{in_layer(layer, path).at}")
+      for depth in 1..path.names.size {
+        folder = HomePath { names: copy path.names[..depth] }
+        above_evicted.add("{store_path}/{in_layer(layer, folder).at}")
+      }
+    }
+
     (:create(parts) | :replace(parts)) = step else continue
     relinked.add(parts[0].path())
     for part in parts {
@@ -59,7 +66,8 @@ fn find_broken_links(
 
   for path, route in links {
     if found.has(:link_would_change(path)) { continue }
-    if route.passed.any(place => evicted.has(place)) {
+    if route.passed.any(place => evicted.has(place))
+        or (route.stops_at is some(end) and above_evicted.has(end)) {
       found.push(:link_would_break(path))
     } else if route.climbed_from.any(folder => relinked.has(folder)) {
       found.push(:link_climbs_out(path))

@@ -15,6 +15,7 @@ pub data Route {
   end: HomePath? = none,  // the path that it stands for, if that's in the home
   climbed_from: List<HomePath> = [],  // the folders that it leaves by a ..
   passed: List<Text> = [],  // the absolute paths on it, apart from those behind a link of ours
+  stops_at: Text? = none,  // the absolute path at its end, unless that's behind a link of ours
 }
 
 // The routes of the `surveyed` links, and of those that are in any folder that's linked whole.
@@ -65,7 +66,11 @@ fn follow(site: Site, path: HomePath) -> Route? {
     if landing is none { route.passed.push(reached) }
   }
 
-  Route { ..route, end: site.path_of(reached) }
+  Route {
+    ..route,
+    end: site.path_of(reached),
+    stops_at: if landing is none { reached } else { none },
+  }
 }
 
 // Rules compare paths as they're spelled, so a mark doesn't protect what it reaches by a link. A
