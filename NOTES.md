@@ -5,6 +5,11 @@
 - **What if the winning copy differs from what the machine has?** "The variant wins" and "the same bytes afterward" then disagree. The bytes are put first: the plan stops and names both copies, and she deletes the one that she doesn't want.
 - **Does releasing a setting remove its managed copy?** It doesn't, since her other machines may still be linked to it.
 - **Should the whole home be searched for dead links?** It isn't, since every run would then take as long as the home is large. They're found in adopted, local and released folders, in folders that a layer has, and on the way to a path that one of those lines names, as far as any `**` in it. So one is missed if both its line and its folder in the layer have been deleted. A `release` line for its path makes `apply` find it.
+- **Should the whole home be searched for her own links too?** It isn't, for the same reason. So one that's deep in a local, released or unlisted folder can break, if it leads straight to a managed copy that's removed, or leaves a linked folder by `..`.
+- **What if a local path is a link to something that she has adopted by name?** The `adopt` line wins, so `local .npmrc` doesn't keep `.config/npm/npmrc` home if that's listed. The alternative is to stop the plan, as it does when the target is only inside an adopted folder.
+- **Should marking a shared file local remove its managed copy at once?** It does, so that a token stops being synced. A machine that gets the removal before it has run `apply` then loses the file. The alternative is to leave the copy, with a note.
+- **What does a new machine get if its winning variant has no copy yet?** Nothing but a note, even if `common` has that path. The alternative is to start the variant from `common`'s copy.
+- **Should a sync program's conflict files be recognized?** They aren't. One in an adopted folder is linked like any setting, and a conflicting copy of the list is ignored, along with any `local` line that only it has.
 
 ## Rules that must always hold
 1. Every path that I adopt reads the same bytes afterward as before, even if the command is killed or the power fails halfway.
@@ -26,7 +31,7 @@
 - Deleting a line leaves its links as they are. `release` still restores them.
 - Listing a path that's local, or inside something local, is a mistake in the list. The managed folder itself is always local.
 - A `local` pattern that would match less than it seems to is refused: a bare `*.pem`, one that a shell would expand (with `[`, `{`, `\`, `$`, a backquote or `~user`), or `**` anywhere but just before the last name.
-- A local file's managed copy is removed only if the home has the same bytes. Any other version gets a note. Run `apply` on each machine before that removal is synced to it, or it loses the file.
+- A local file's managed copy is removed only if the home has the same bytes. Any other version gets a note. A local folder's copy stays whole, with a note, if any file in it differs.
 - Symbolic links, sockets, pipes and mount points aren't adopted, and a folder that holds one is split. One that appears later in a linked folder doesn't split it.
 - The plan stops if the list goes through a symbolic link that isn't ours, if a step would break or redirect one, or if a socket or a pipe would have to be moved home. The links that are checked are those in adopted or linked folders, and in the folders on the way to them.
 - The plan stops if a path that a `local` line names leads by symbolic links to something adopted, unless that has an `adopt` or `variant` line of its own. Links that are merely inside a local folder don't count, nor do hard links or links outside the home, and a `**` is followed only toward what's adopted.
